@@ -1,0 +1,37 @@
+// Studies for the tests to share.
+import random
+import ./study { Assignment, Feeder, Kilowatts, Stage, Study }
+
+// The current plan is 30 kW over for "first" in winter. Swapping "mill" and "farm" is the best fix.
+pub fn town() -> Study {
+  Study {
+    profiles: ["summer", "winter"],
+    stages: [Stage { name: "first", target: 100 }, Stage { name: "second", target: 200 }],
+    feeders: [
+      Feeder { name: "hospital", is_protected: true, current_stage: none, demand: [500, 600] },
+      Feeder { name: "mill", is_protected: false, current_stage: 0, demand: [70, 80] },
+      Feeder { name: "school", is_protected: false, current_stage: 0, demand: [45, 50] },
+      Feeder { name: "farm", is_protected: false, current_stage: 1, demand: [52, 55] },
+      Feeder { name: "estate", is_protected: false, current_stage: 1, demand: [128, 122] },
+    ],
+  }
+}
+
+// Returns a study that's small enough to try every assignment of. Ties are common in it, and its
+// current plan may shed a protected feeder or leave another one out.
+pub fn small_study(edit rng: random.Rng) -> Study {
+  profiles = List.filled_by(1 + rng.below(3), at => "profile {at}")
+  stages = List.filled_by(1 + rng.below(3), at => Stage {
+    name: "stage {at}",
+    target: Kilowatts(rng.below(20)),
+  })
+
+  feeders = List.filled_by(rng.below(7), at => Feeder {
+    name: "feeder {at}",
+    is_protected: rng.chance(0.2),
+    current_stage: if rng.chance(0.2) { none } else { Size(rng.below(stages.size)) },
+    demand: List.filled_by(profiles.size, _ => Kilowatts(rng.between(-3, 12))),
+  })
+
+  Study { profiles, stages, feeders }
+}

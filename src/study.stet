@@ -1,0 +1,46 @@
+// What the planner supplies, and what it means for an assignment to fit it.
+
+// An amount of power that the planner supplies. Sums and differences of these are Ints.
+pub type Kilowatts = i32
+
+pub data Stage { name: Text, target: Kilowatts }
+
+pub data Feeder {
+  name: Text,
+  is_protected: Bool,
+  current_stage: Size?,
+  demand: List<Kilowatts>,  // One for each profile. It's negative where the feeder exports power.
+}
+
+// Profiles, stages and feeders are referred to by their positions in these lists.
+pub data Study { profiles: List<Text>, stages: List<Stage>, feeders: List<Feeder> }
+  where profiles.size > 0
+    and stages.size > 0
+    and feeders.all(feeder => feeder.demand.size == profiles.size)
+    and feeders.all(feeder => (feeder.current_stage else 0) < stages.size)
+
+// Each feeder's stage, or none if it's never shed. So no feeder can be in two stages.
+pub type Assignment = List<Size?>
+
+// Returns whether every feeder is in one of the stages, except protected ones, which are in none.
+pub fn Study.allows(self, assignment: [Size?]) -> Bool {
+  assignment.size == @feeders.size and every at in 0..assignment.size {
+    match assignment[at] {
+      some(stage) => stage < @stages.size and not @feeders[at].is_protected
+      none => @feeders[at].is_protected
+    }
+  }
+}
+
+pub fn Study.current_assignment(self) -> Assignment { @feeders.map(feeder => feeder.current_stage) }
+
+// Returns the current assignment, with just the changes that it takes to make it an allowed one.
+pub fn Study.starting_assignment(self) -> Assignment {
+  claim @allows(result)
+  claim if @allows(@current_assignment()) { result == @current_assignment() }
+
+  List.filled_by(@feeders.size, at => {
+    feeder = @feeders[at]
+    if feeder.is_protected { none } else { some(feeder.current_stage else (at % @stages.size)) }
+  })
+}

@@ -1,0 +1,21 @@
+import ./samples { town }
+
+test "a protected feeder is in no stage, and every other is in one" {
+  expect town().allows([none, 0, 0, 1, 1])
+  expect town().allows([none, 1, 1, 1, 1])
+  expect not town().allows([0, 0, 0, 1, 1])
+  expect not town().allows([none, none, 0, 1, 1])
+  expect not town().allows([none, 2, 0, 1, 1])
+  expect not town().allows([none, 0, 0, 1])
+}
+
+test "the search starts from the current plan" {
+  expect town().starting_assignment() == [none, 0, 0, 1, 1]
+}
+
+test "a newly protected feeder leaves its stage, and a new feeder gets one" {
+  var feeders = town().feeders
+  feeders[1].is_protected = true
+  feeders[3].current_stage = none
+  expect Study { ..town(), feeders }.starting_assignment() == [none, none, 0, 1, 1]
+}
