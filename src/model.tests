@@ -1,0 +1,36 @@
+// SPEC.md's rules, written in a slow and obvious way that calls none of the program's code.
+import ./study { Assignment, Study }
+
+// Returns the worst deviation and the number of changes. Of two scores, the lower one is better.
+pub fn score(study: Study, assignment: [Size?]) -> (Int, Int) {
+  var deviation = 0, changes = 0
+  for profile in 0..study.profiles.size {
+    var excess = study.stages.map(stage => -Int(stage.target))
+    for at, feeder in study.feeders {
+      if assignment[at] is some(stage) { excess[stage] += feeder.demand[profile] }
+    }
+
+    for amount in excess { deviation = max(deviation, amount.abs()) }
+  }
+
+  for at, feeder in study.feeders {
+    if assignment[at] != feeder.current_stage { changes += 1 }
+  }
+
+  (deviation, changes)
+}
+
+pub fn every_assignment(study: Study) -> List<Assignment> {
+  var assignments: List<Assignment> = [[]]
+  for feeder in study.feeders {
+    choices: List<Size?> = if feeder.is_protected {
+      [none]
+    } else {
+      List.filled_by(study.stages.size, stage => some(Size(stage)))
+    }
+
+    assignments = assignments.flat_map(start => choices.map(choice => start + [choice]))
+  }
+
+  assignments
+}

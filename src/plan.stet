@@ -1,0 +1,136 @@
+// Assignments with their exact scores. Only this module can make a Plan, so whatever the search
+// does, it can't share or print one that isn't allowed or that has the wrong score.
+import ./study { Assignment, Kilowatts, Study }
+
+pub data Score { deviation: Int, changes: Int }
+
+// Returns whether a plan with this score should replace one with the other.
+pub fn Score.beats(self, other: Score) -> Bool {
+  claim result == ((@deviation, @changes) < (other.deviation, other.changes))
+
+  @deviation < other.deviation or (@deviation == other.deviation and @changes < other.changes)
+}
+
+// The load that one stage sheds in one profile, and how far that is from the stage's target.
+pub data Outcome { stage: Size, profile: Size, shed: Int, deviation: Int }
+
+pub type Plan {
+  pub readonly study: Frozen<Study>,
+  pub readonly assignment: Assignment,
+  pub readonly worst: Outcome,
+  pub readonly changed_feeders: List<Int>,
+}
+  claim @study.allows(@assignment)
+  claim is_worst(@study.value, @assignment, @worst)
+  claim @changed_feeders == range_list(0, @assignment.size)
+    .filter(at => @assignment[at] != @study.feeders[at].current_stage)
+
+pub fn Plan.new(study: Frozen<Study>, take assignment: Assignment) -> Plan {
+  require study.allows(assignment)
+  claim result.study == study and result.assignment == old assignment
+
+  worst = worst_outcome(study.value, assignment)
+  var changed_feeders = List<Int>()
+  for at in 0..assignment.size {
+    if assignment[at] != study.feeders[at].current_stage { changed_feeders.push(at) }
+  }
+
+  Plan { study, assignment, worst, changed_feeders }
+}
+
+pub fn Plan.score(self) -> Score {
+  claim result.deviation == @worst.deviation and result.changes == @changed_feeders.size
+
+  Score { deviation: @worst.deviation, changes: @changed_feeders.size }
+}
+
+// The load that a stage sheds in a profile, counting only the first `count` feeders.
+spec fn shed_by_first(
+  study: Study,
+  assignment: [Size?],
+  stage: Int,
+  profile: Int,
+  count: Int,
+) -> Int {
+  range_list(0, count).sum(at => {
+    if assignment[at] == stage { Int(study.feeders[at].demand[profile]) } else { 0 }
+  })
+}
+
+spec fn shed_load(study: Study, assignment: [Size?], stage: Int, profile: Int) -> Int {
+  shed_by_first(study, assignment, stage, profile, assignment.size)
+}
+
+spec fn deviation_at(study: Study, assignment: [Size?], stage: Int, profile: Int) -> Int {
+  (shed_load(study, assignment, stage, profile) - study.stages[stage].target).abs()
+}
+
+// The outcome's numbers are true, and no stage is further from its target in any profile.
+spec fn is_worst(study: Study, assignment: [Size?], worst: Outcome) -> Bool {
+  worst.stage < study.stages.size
+    and worst.profile < study.profiles.size
+    and worst.shed == shed_load(study, assignment, worst.stage, worst.profile)
+    and worst.deviation == deviation_at(study, assignment, worst.stage, worst.profile)
+    and every stage in 0..study.stages.size {
+      every profile in 0..study.profiles.size {
+        deviation_at(study, assignment, stage, profile) <= worst.deviation
+      }
+    }
+}
+
+// Returns the load that a stage sheds in each profile.
+pub fn shed_loads(study: Study, assignment: [Size?], stage: Size) -> List<Int> {
+  require assignment.size == study.feeders.size
+  claim result.size == study.profiles.size
+  claim every profile in 0..result.size {
+    result[profile] == shed_load(study, assignment, stage, profile)
+  }
+
+  var loads = List.filled(study.profiles.size, 0)
+  for at, feeder in study.feeders {
+    invariant loads.size == study.profiles.size
+    invariant every profile in 0..loads.size {
+      loads[profile] == shed_by_first(study, assignment, stage, profile, at)
+    }
+
+    if assignment[at] == stage { add_demand(edit loads, feeder.demand) }
+  }
+
+  loads
+}
+
+fn add_demand(edit loads: [Int], demand: [Kilowatts]) {
+  require loads.size == demand.size
+  claim every profile in 0..loads.size { loads[profile] == (old loads)[profile] + demand[profile] }
+
+  for profile in 0..loads.size { loads[profile] += demand[profile] }
+}
+
+// Of several outcomes that are equally bad, returns the first stage's first.
+fn worst_outcome(study: Study, assignment: [Size?]) -> Outcome {
+  require assignment.size == study.feeders.size
+  claim is_worst(study, assignment, result)
+
+  var worst = worst_of_stage(study, assignment, 0)
+  for stage in 1..study.stages.size {
+    outcome = worst_of_stage(study, assignment, stage)
+    if outcome.deviation > worst.deviation { worst = outcome }
+  }
+
+  worst
+}
+
+fn worst_of_stage(study: Study, assignment: [Size?], stage: Size) -> Outcome {
+  require assignment.size == study.feeders.size, stage < study.stages.size
+  claim result.stage == stage and result.profile < study.profiles.size
+  claim result.shed == shed_load(study, assignment, stage, result.profile)
+  claim result.deviation == deviation_at(study, assignment, stage, result.profile)
+  claim every profile in 0..study.profiles.size {
+    deviation_at(study, assignment, stage, profile) <= result.deviation
+  }
+
+  loads = shed_loads(study, assignment, stage)
+  deviations = loads.map(load => (load - study.stages[stage].target).abs())
+  profile = deviations.find_max_by(deviation => deviation) else panic("a study has a profile")
+  Outcome { stage, profile, shed: loads[profile], deviation: deviations[profile] }
+}
