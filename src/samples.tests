@@ -2,6 +2,11 @@
 import random
 import ./study { Assignment, Feeder, Kilowatts, Stage, Study }
 
+// The files that describe `town`.
+pub const stages_csv: Str = embed "../example/stages.csv"
+pub const feeders_csv: Str = embed "../example/feeders.csv"
+pub const demand_csv: Str = embed "../example/demand.csv"
+
 // The current plan is 30 kW over for "first" in winter. Swapping "mill" and "farm" is the best fix.
 pub fn town() -> Study {
   Study {

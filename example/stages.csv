@@ -1,0 +1,3 @@
+stage,target_kw
+first,100
+second,200

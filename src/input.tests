@@ -1,0 +1,55 @@
+import ./samples { demand_csv, feeders_csv, stages_csv, town }
+
+// Returns the mistake that's found once `good` is replaced by `bad` in one of the town's files.
+fn mistake_after(source: Source, good: Str, bad: Str) -> Text {
+  var files: List<Text> = [stages_csv, feeders_csv, demand_csv]
+  files[Int(source)] = files[Int(source)].replace(good, bad)
+  _ = read_study(files[0], files[1], files[2]) catch mistake {
+    place = if mistake.line is some(line) { "{mistake.source}:{line}" } else { "{mistake.source}" }
+    return "{place}: {mistake.message}"
+  }
+
+  "no mistake"
+}
+
+expect read_study(stages_csv, feeders_csv, demand_csv) == town()
+
+test "rows and columns may be in any order, as a spreadsheet saves them" {
+  study = read_study(
+    "\u{feff}note, target_kw, stage\r\n\"low, slow\", 5, A\r\n",
+    "protected,stage,feeder\r\nYES,A,\"Elm, north\"\r\nNo,,Oak\r\n",
+    "noon,feeder,night\r\n-4,Oak,3\r\n\r\n1,\"Elm, north\",2",
+  )
+  expect study == Study {
+    profiles: ["noon", "night"],
+    stages: [Stage { name: "A", target: 5 }],
+    feeders: [
+      Feeder { name: "Elm, north", is_protected: true, current_stage: 0, demand: [1, 2] },
+      Feeder { name: "Oak", is_protected: false, current_stage: none, demand: [-4, 3] },
+    ],
+  }
+}
+
+test mistake_after {
+  :stages, "second", "first"             => `stages:3: stage "first" is listed twice`
+  :stages, "second", " "                 => "stages:3: a stage has no name"
+  :stages, "200", "-1"                   => "stages:3: a target can't be negative"
+  :stages, "target_kw", "mw"             => `stages: there's no column called "target_kw"`
+  :stages, "first,100\nsecond,200\n", "" => "stages: it has no stages"
+  :feeders, "school", "mill"             => `feeders:4: feeder "mill" is listed twice`
+  :feeders, "mill,first", "mill,third"   => `feeders:3: stage "third" isn't in the stages file`
+  :feeders, "yes", ""                    => `feeders:2: column "protected" should be yes or no, not ""`
+  :feeders, "protected", "safe"          => `feeders: there's no column called "protected"`
+  :feeders, feeders_csv, ""              => "feeders: it has no feeders"
+  :demand, "farm", "mill"                => `demand:5: feeder "mill" is listed twice`
+  :demand, "farm", "Farm"                => `demand:5: feeder "Farm" isn't in the feeders file`
+  :demand, "farm,52,55\n", ""            => `demand: feeder "farm" has no row`
+  :demand, ",summer,winter", ""          => "demand: there are no columns for profiles"
+  :demand, "summer", ""                  => "demand: a profile's column has no name"
+  :demand, "winter", " summer"           => "demand:1: two columns have the same name"
+  :demand, "52,55", "52"                 => "demand:5: a row has a different number of cells than the header"
+  :demand, "55", "5.5"                   => `demand:5: column "winter" should be a whole number of kilowatts, not "5.5"`
+  :demand, "55", ""                      => `demand:5: column "winter" should be a whole number of kilowatts, not ""`
+  :demand, "55", "2147483647"            => "no mistake"
+  :demand, "55", "2147483648"            => `demand:5: column "winter" should be from -2147483648 to 2147483647 kilowatts, not "2147483648"`
+}
