@@ -1,18 +1,25 @@
 // SPEC.md's rules, written in a slow and obvious way that calls none of the program's code.
 import ./study { Assignment, Study }
 
-// Returns the worst deviation and the number of changes. Of two scores, the lower one is better.
-pub fn score(study: Study, assignment: [Size?]) -> (Int, Int) {
-  var deviation = 0, changes = 0
+// Returns each stage's worst deviation.
+pub fn stage_deviations(study: Study, assignment: [Size?]) -> List<Int> {
+  var deviations = List.filled(study.stages.size, 0)
   for profile in 0..study.profiles.size {
     var excess = study.stages.map(stage => -Int(stage.target))
     for at, feeder in study.feeders {
       if assignment[at] is some(stage) { excess[stage] += feeder.demand[profile] }
     }
 
-    for amount in excess { deviation = max(deviation, amount.abs()) }
+    for stage, amount in excess { deviations[stage] = max(deviations[stage], amount.abs()) }
   }
 
+  deviations
+}
+
+// Returns the worst deviation and the number of changes. Of two scores, the lower one is better.
+pub fn score(study: Study, assignment: [Size?]) -> (Int, Int) {
+  deviation = stage_deviations(study, assignment).max() else panic("a study has a stage")
+  var changes = 0
   for at, feeder in study.feeders {
     if assignment[at] != feeder.current_stage { changes += 1 }
   }

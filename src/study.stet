@@ -44,3 +44,8 @@ pub fn Study.starting_assignment(self) -> Assignment {
     if feeder.is_protected { none } else { some(feeder.current_stage else (at % @stages.size)) }
   })
 }
+
+// Returns whether more than one assignment is allowed.
+pub fn Study.has_choices(self) -> Bool {
+  @stages.size > 1 and @feeders.any(feeder => not feeder.is_protected)
+}

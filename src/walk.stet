@@ -1,0 +1,179 @@
+// One task's assignment as it makes local moves. Each stage's load is kept up to date, so that a
+// move is judged without adding up the other feeders.
+import random
+import ./plan { Plan, Score, shed_loads }
+import ./study { Assignment, Kilowatts, Study }
+
+// The feeder goes from one stage to another. In a swap, its partner goes the other way.
+pub data Move { feeder: Size, from: Size, to: Size, partner: Size? }
+
+pub type Walk {
+  pub readonly assignment: Assignment,
+  study: Frozen<Study>,
+  sheddable_feeders: List<Size>,
+  changed_feeders: List<Size>,  // Sheddable ones only.
+  forced_changes: Int,          // The protected feeders that the current plan sheds.
+  gaps: List<Gaps>,             // One for each stage.
+  no_demand: List<Kilowatts>,   // This stands in for the partner of a move that has none.
+}
+
+pub fn Walk.new(plan: Plan) -> Walk {
+  study = plan.study
+  var sheddable_feeders = List<Size>(), changed_feeders = List<Size>()
+  for at, feeder in study.feeders {
+    if feeder.is_protected { continue }
+    sheddable_feeders.push(at)
+    if plan.assignment[at] != feeder.current_stage { changed_feeders.push(at) }
+  }
+
+  gaps = List.filled_by(study.stages.size, stage => {
+    loads = shed_loads(study.value, plan.assignment, stage)
+    Gaps(loads.map(load => load - study.stages[stage].target))
+  })
+
+  Walk {
+    assignment: plan.assignment,
+    study,
+    sheddable_feeders,
+    forced_changes: plan.changed_feeders.size - changed_feeders.size,
+    changed_feeders,
+    gaps,
+    no_demand: List.filled(study.profiles.size, 0),
+  }
+}
+
+pub fn Walk.score(self) -> Score {
+  var deviation = 0
+  for gaps in @gaps { deviation = max(deviation, gaps.deviation) }
+  Score { deviation, changes: @forced_changes + @changed_feeders.size }
+}
+
+// The study has to have choices.
+pub fn Walk.random_move(self, edit rng: random.Rng) -> Move {
+  feeder = @random_feeder(edit rng)
+  from = @stage_of(feeder)
+  partner = @random_feeder(edit rng)
+  if @stage_of(partner) != from and rng.below(4) > 0 {
+    return Move { feeder, from, to: @stage_of(partner), partner }
+  }
+
+  other = rng.below(@gaps.size - 1)
+  Move { feeder, from, to: if other < from { other } else { other + 1 }, partner: none }
+}
+
+// Half of the picks are feeders that have changed stage. They may be few, but moving them again is
+// the only way to fewer changes.
+fn Walk.random_feeder(self, edit rng: random.Rng) -> Size {
+  if @changed_feeders.size > 0 and rng.below(2) == 0 {
+    @changed_feeders[rng.below(@changed_feeders.size)]
+  } else {
+    @sheddable_feeders[rng.below(@sheddable_feeders.size)]
+  }
+}
+
+fn Walk.stage_of(self, feeder: Size) -> Size {
+  @assignment[feeder] else panic("a sheddable feeder is in a stage")
+}
+
+// Returns how many more feeders would be out of their current stage after the move.
+pub fn Walk.added_changes(self, move: Move) -> Int {
+  home = @study.feeders[move.feeder].current_stage
+  added = Int(home == move.from) - Int(home == move.to)
+  partner = move.partner else return added
+  partner_home = @study.feeders[partner].current_stage
+  added + Int(partner_home == move.to) - Int(partner_home == move.from)
+}
+
+// A stage's overshoot is how far its worst deviation is above the goal. Returns whether the move
+// would add at most `allowance` to the total of those.
+pub fn Walk.can_afford(self, move: Move, goal: Int, allowance: Int) -> Bool {
+  from = @gaps[move.from]
+  to = @gaps[move.to]
+  going = @study.feeders[move.feeder].demand[..]
+  coming = if move.partner is some(partner) {
+    @study.feeders[partner].demand[..]
+  } else {
+    @no_demand[..]
+  }
+
+  limit = overshoot(from.deviation, goal) + overshoot(to.deviation, goal) + allowance
+
+  // Most moves are ruled out by the profiles that are worst now, with no look at the others.
+  least_to = overshoot(to.least_deviation_after(going, coming), goal)
+  if overshoot(from.least_deviation_after(coming, going), goal) + least_to > limit { return false }
+
+  new_from = overshoot(from.deviation_after(coming, going), goal)
+  new_from + least_to <= limit
+    and new_from + overshoot(to.deviation_after(going, coming), goal) <= limit
+}
+
+fn overshoot(deviation: Int, goal: Int) -> Int { max(deviation - goal, 0) }
+
+pub fn Walk.apply(edit self, move: Move) {
+  @reassign(move.feeder, move.to)
+  if move.partner is some(partner) { @reassign(partner, move.from) }
+
+  going = @study.feeders[move.feeder].demand[..]
+  coming = if move.partner is some(partner) {
+    @study.feeders[partner].demand[..]
+  } else {
+    @no_demand[..]
+  }
+
+  @gaps[move.from].exchange(coming, going)
+  @gaps[move.to].exchange(going, coming)
+}
+
+fn Walk.reassign(edit self, feeder: Size, to: Size) {
+  home = @study.feeders[feeder].current_stage
+  if home == @assignment[feeder] { @changed_feeders.push(feeder) }
+  if home == to { @changed_feeders.retain(each => each != feeder) }
+  @assignment[feeder] = to
+}
+
+// One stage's shed load minus its target in each profile, and the profiles where that's extreme.
+type Gaps { by_profile: List<Int>, highest: Size = 0, lowest: Size = 0, deviation: Int = 0 }
+
+fn Gaps.new(take by_profile: List<Int>) -> Gaps {
+  var gaps = Gaps { by_profile }
+  gaps.find_extremes()
+  gaps
+}
+
+simd fn Gaps.find_extremes(edit self) {
+  var high = @by_profile[0], low = @by_profile[0]
+  for gap in @by_profile {
+    high = max(high, gap)
+    low = min(low, gap)
+  }
+
+  @highest = @by_profile.find(high) else panic("the highest gap is one of them")
+  @lowest = @by_profile.find(low) else panic("the lowest gap is one of them")
+  @deviation = max(high, -low)
+}
+
+simd fn Gaps.exchange(edit self, added: [Kilowatts], removed: [Kilowatts]) {
+  require added.size == @by_profile.size, removed.size == @by_profile.size
+
+  for at in 0..added.size { @by_profile[at] += Int(added[at]) - removed[at] }
+  @find_extremes()
+}
+
+simd fn Gaps.deviation_after(self, added: [Kilowatts], removed: [Kilowatts]) -> Int {
+  require added.size == @by_profile.size, removed.size == @by_profile.size
+
+  var deviation = 0
+  for at in 0..added.size {
+    deviation = max(deviation, @gap_after(at, added, removed).abs())
+  }
+
+  deviation
+}
+
+fn Gaps.least_deviation_after(self, added: [Kilowatts], removed: [Kilowatts]) -> Int {
+  max(@gap_after(@highest, added, removed), -@gap_after(@lowest, added, removed))
+}
+
+inline fn Gaps.gap_after(self, profile: Size, added: [Kilowatts], removed: [Kilowatts]) -> Int {
+  @by_profile[profile] + (Int(added[profile]) - removed[profile])
+}

@@ -1,0 +1,42 @@
+import ./model
+import ./samples { small_study, town }
+
+fn start_of(take study: Study) -> Walk {
+  assignment = study.starting_assignment()
+  Walk(Plan(Frozen.of(study), assignment))
+}
+
+fn total_overshoot(study: Study, assignment: [Size?], goal: Int) -> Int {
+  model.stage_deviations(study, assignment).sum(deviation => max(deviation - goal, 0))
+}
+
+test "a swap exchanges two feeders' stages, and a second one undoes it" {
+  var walk = start_of(town())
+  walk.apply(Move { feeder: 1, from: 0, to: 1, partner: 3 })
+  expect walk.assignment == [none, 1, 0, 0, 1]
+  expect walk.score() == Score { deviation: 5, changes: 2 }
+
+  walk.apply(Move { feeder: 1, from: 1, to: 0, partner: 3 })
+  expect walk.score() == Score { deviation: 30, changes: 0 }
+}
+
+test "a walk predicts and tracks what the model works out from scratch" (seed: u64) {
+  var rng = random.new(seed)
+  study = small_study(edit rng)
+  if not study.has_choices() { return }
+
+  var walk = start_of(study)
+  for _ in 0..40 {
+    before = copy walk
+    move = walk.random_move(edit rng)
+    walk.apply(move)
+    expect study.allows(walk.assignment) and walk.assignment != before.assignment
+    expect (walk.score().deviation, walk.score().changes) == model.score(study, walk.assignment)
+    expect before.added_changes(move) == walk.score().changes - before.score().changes
+
+    goal = rng.between(-1, 15)
+    cost = total_overshoot(study, walk.assignment, goal)
+      - total_overshoot(study, before.assignment, goal)
+    expect before.can_afford(move, goal, cost) and not before.can_afford(move, goal, cost - 1)
+  }
+}
