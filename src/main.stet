@@ -3,8 +3,8 @@ import cli
 import io
 import system
 import ./input
-import ./plan { Plan }
 import ./report
+import ./search
 import ./study { Study }
 
 const bad_input: u8 = 2
@@ -17,6 +17,9 @@ data Options {
   // CSV with the columns feeder, stage (the current one) and protected (yes or no)
   feeders: cli.File,
   demand: cli.File,  // CSV with the column feeder, and a column of kilowatts for each profile
+  time_limit: Duration = 10s,  // how long to search
+  tasks: search.TaskCount = 16,  // how many tasks search at once
+  seed: Int = 1,  // each task's seed is made from this
 }
 
 Options is cli.Cli
@@ -55,7 +58,12 @@ fn main() -> u8 {
     }
   }
 
-  plan = Plan(study, study.starting_assignment())
+  plan = search.find_plan(study, search.Settings {
+    time_limit: options.time_limit,
+    task_count: options.tasks,
+    seed: options.seed,
+  })
+
   io.write_stdout(report.describe(plan)) catch e {
     return complain(lost_output, "the output is incomplete: {e.unquoted()}")
   }

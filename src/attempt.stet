@@ -1,0 +1,94 @@
+// One attempt to improve on a plan, by simulated annealing. It takes moves that cost little, and
+// grows stricter about the cost as it cools.
+import random
+import ./plan { Plan, Score }
+import ./study { Assignment, Study }
+import ./walk { Walk }
+
+// At this temperature, in kilowatts, hardly any move that makes things worse is taken.
+const last_temperature = 0.2
+
+// The most that one more change can count for, as a multiple of the temperature.
+const max_change_weight = 10.0
+
+// A round's length, so that it takes about as long as scoring a plan from scratch.
+const moves_per_feeder = 8
+
+// An attempt either tries to get every stage below the best deviation that it has seen, or is
+// content to match that, which leaves it more room to undo changes.
+type Aim = lower_deviation | fewer_changes
+
+pub type Attempt {
+  pub readonly best_assignment: Assignment,
+  pub readonly best_score: Score,
+  walk: Walk,
+  aim: Aim,
+  change_weight: F64,
+  temperature: F64,
+  cooling: F64,  // The temperature is multiplied by this after each round.
+  rounds_left: Int,
+}
+
+// No one setting suits every study, so each attempt draws its own. The study has to have choices.
+pub fn Attempt.new(start: Plan, rounds: Int, edit rng: random.Rng) -> Attempt {
+  require rounds > 0
+
+  profile = rng.below(start.study.profiles.size)
+  temperature = max(mean_demand(start.study.value, profile), 1.0).pow(rng.float())
+  Attempt {
+    best_assignment: start.assignment,
+    best_score: start.score(),
+    walk: Walk(start),
+    aim: if rng.chance(0.5) { :lower_deviation } else { :fewer_changes },
+    change_weight: max_change_weight * rng.float(),
+    temperature,
+    cooling: (last_temperature / temperature).pow(1.0 / F64(rounds)),
+    rounds_left: rounds,
+  }
+}
+
+fn mean_demand(study: Study, profile: Size) -> F64 {
+  var total = 0, count = 0
+  for feeder in study.feeders {
+    if feeder.is_protected { continue }
+    total += Int(feeder.demand[profile]).abs()
+    count += 1
+  }
+
+  F64(total) / F64(count)
+}
+
+pub fn Attempt.is_over(self) -> Bool { @rounds_left == 0 }
+
+// Tries a batch of moves at one temperature. It's short, so that the caller can watch the time.
+pub fn Attempt.run_round(edit self, edit rng: random.Rng) {
+  require not @is_over()
+
+  for _ in 0..moves_per_feeder * @best_assignment.size { @try_move(edit rng) }
+
+  @temperature *= @cooling
+  @rounds_left -= 1
+}
+
+fn Attempt.try_move(edit self, edit rng: random.Rng) {
+  move = @walk.random_move(edit rng)
+  luck = -(1.0 - rng.float()).ln()
+  allowance = (@temperature * (luck - @change_weight * F64(@walk.added_changes(move)))).floor()
+      .to_int()
+    else panic("an allowance is a small multiple of a demand")
+  if not @walk.can_afford(move, @goal(), allowance) { return }
+
+  @walk.apply(move)
+  score = @walk.score()
+  if score.beats(@best_score) {
+    @best_score = score
+    @best_assignment = @walk.assignment
+  }
+}
+
+fn Attempt.goal(self) -> Int {
+  match @aim {
+    :lower_deviation => @best_score.deviation - 1
+    :fewer_changes => @best_score.deviation
+  }
+}

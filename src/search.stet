@@ -1,0 +1,62 @@
+// Runs many tasks on all cores, which share their best plan until the time is up.
+import cores
+import random
+import tasks
+import ./attempt { Attempt }
+import ./best { Best, Holder, offer }
+import ./plan { Plan }
+import ./study { Study }
+
+// Far more tasks than this would take longer than a short time limit just to start and stop.
+pub type TaskCount = Int where 1 <= it <= 10_000
+
+pub data Settings { time_limit: Duration, task_count: TaskCount, seed: Int }
+
+// Most attempts build on the shared best. The rest begin again from the current plan, so that the
+// tasks don't all get stuck in one place.
+const restart_chance = 0.25
+
+const min_rounds = 8
+
+pub fn find_plan(study: Frozen<Study>, settings: Settings) -> Plan {
+  claim never uses Best.replace except [offer]
+
+  start = Plan(study, study.starting_assignment())
+  if not study.has_choices() { return start }
+
+  core_count = min(cores.count(), settings.task_count)
+  with Best = Holder { held: start } {
+    // Being cut short is the only way that the tasks end.
+    _ = tasks.within(settings.time_limit, () => cores.each(core_count, core => {
+      tasks.each_index((settings.task_count - core).ceil_div(core_count), at => {
+        var rng = random.stream(settings.seed, core + at * core_count)
+        explore(start, edit rng)
+      })
+    }))
+
+    Best.plan()
+  }
+}
+
+// Makes attempts until the time is up. They get longer, so that a short search finishes some and a
+// long one cools slowly.
+fn explore(start: Plan, edit rng: random.Rng) {
+  var max_rounds = 2 * min_rounds
+  while not tasks.is_canceled() {
+    from = if rng.chance(restart_chance) { copy start } else { Best.plan() }
+    var attempt = Attempt(from, rng.between(min_rounds, max_rounds), edit rng)
+    while not attempt.is_over() {
+      attempt.run_round(edit rng)
+
+      // This test only saves scoring a hopeless candidate. `offer` makes the one that counts.
+      if attempt.best_score.beats(Best.score()) {
+        _ = offer(Plan(start.study, copy attempt.best_assignment))
+      }
+
+      // Yielding comes last, or a crowd of tasks could spend the whole time limit setting up.
+      if not tasks.yield_now() { return }
+    }
+
+    max_rounds += max_rounds / 4
+  }
+}

@@ -1,0 +1,44 @@
+import sim
+import ./model
+import ./samples { small_study, town }
+
+// The simulated clock hardly moves while tasks compute, so even this is thousands of rounds.
+const brief = Settings { time_limit: 1ms, task_count: 3, seed: 1 }
+
+test "a small study gets the best of all its assignments" (seed: u64) {
+  set_time_limit(120s)
+  sim.set_max_delay(0ms)
+  var rng = random.new(seed)
+  study = small_study(edit rng)
+  plan = find_plan(Frozen.of(study), brief)
+
+  assignments = model.every_assignment(study)
+  expect assignments.has(plan.assignment)
+  expect model.score(study, plan.assignment)
+    == assignments.map(each => model.score(study, each)).min()
+}
+
+test "a current plan that can only be matched is kept" {
+  sim.set_max_delay(0ms)
+  var feeders = town().feeders
+  for edit feeder in feeders { feeder.demand = [0, 0] }
+  expect find_plan(Frozen.of(Study { ..town(), feeders }), brief).assignment == [none, 0, 0, 1, 1]
+}
+
+test "the search ends at its time limit, with any number of tasks" {
+  sim.set_max_delay(0ms)
+  start = Clock.monotonic()
+  plan =
+    find_plan(Frozen.of(town()), Settings { ..brief, time_limit: 2ms, task_count: each(1, 5, 40) })
+  expect Clock.monotonic() - start == 2ms
+  expect plan.assignment == [none, 1, 0, 0, 1]
+}
+
+test "there's no wait if only one assignment is allowed" {
+  var feeders = town().feeders
+  for edit feeder in feeders { feeder.is_protected = true }
+  start = Clock.monotonic()
+  plan = find_plan(Frozen.of(Study { ..town(), feeders }), Settings { ..brief, time_limit: 1h })
+  expect Clock.monotonic() - start < 1s
+  expect plan.changed_feeders == [1, 2, 3, 4]
+}
