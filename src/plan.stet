@@ -21,6 +21,9 @@ pub type Plan {
   pub readonly changed_feeders: List<Int>,
 }
   claim @study.allows(@assignment)
+  // The harm, stated without `allows`: no protected feeder is shed, and no other is left out.
+  claim @assignment.size == @study.feeders.size
+    and every at, feeder in @study.feeders { feeder.is_protected == (@assignment[at] is none) }
   claim is_worst(@study.value, @assignment, @worst)
   claim @changed_feeders == range_list(0, @assignment.size)
     .filter(at => @assignment[at] != @study.feeders[at].current_stage)
