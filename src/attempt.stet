@@ -3,7 +3,7 @@
 import random
 import ./plan { Plan, Score }
 import ./study { Assignment, Study }
-import ./walk { Walk }
+import ./walk { Move, Walk }
 
 // At this temperature, in kilowatts, hardly any move that makes things worse is taken.
 const last_temperature = 0.2
@@ -72,11 +72,7 @@ pub fn Attempt.run_round(edit self, edit rng: random.Rng) {
 
 fn Attempt.try_move(edit self, edit rng: random.Rng) {
   move = @walk.random_move(edit rng)
-  luck = -(1.0 - rng.float()).ln()
-  allowance = (@temperature * (luck - @change_weight * F64(@walk.added_changes(move)))).floor()
-      .to_int()
-    else panic("an allowance is a small multiple of a demand")
-  if not @walk.can_afford(move, @goal(), allowance) { return }
+  if not @walk.can_afford(move, @goal(), @draw_allowance(move, edit rng)) { return }
 
   @walk.apply(move)
   score = @walk.score()
@@ -84,6 +80,14 @@ fn Attempt.try_move(edit self, edit rng: random.Rng) {
     @best_score = score
     @best_assignment = @walk.assignment
   }
+}
+
+// Returns how many kilowatts the move may cost. This is the Metropolis rule with its draw made
+// first, which lets the walk reject most moves before it knows their exact cost.
+fn Attempt.draw_allowance(self, move: Move, edit rng: random.Rng) -> Int {
+  luck = -(1.0 - rng.float()).ln()
+  allowance = @temperature * (luck - @change_weight * F64(@walk.added_changes(move)))
+  allowance.floor().to_int() else panic("an allowance is a small multiple of a demand")
 }
 
 fn Attempt.goal(self) -> Int {
