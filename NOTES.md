@@ -3,6 +3,7 @@
 ## Open questions
 - **Does a stage's target change with the season?** SPEC.md says "the target for each stage", so each stage has one target, in kilowatts, for all profiles. Every feeder that can be shed is in some stage, so the swing in total demand between profiles puts a floor under the score that no assignment can get below. If targets are really a share of each profile's demand, the input and the score have to change.
 - **What if the current plan breaks the rules?** It may shed a feeder that's now protected, or leave a new feeder out. Such a plan is accepted, since that's when a planner needs a new one. Each of those feeders counts as a change, and is listed.
+- **Is one kilowatt worth any number of changes?** SPEC.md says so, and the program follows it. On generated studies the best plan moves about half of the feeders. In one with 2,000 feeders, moving about 1,000 gave 81,780 kW, where about 30 gave 83,100 kW. Planners may want a cap on changes.
 
 ## Rules that must always hold
 1. A protected feeder is never shed, and every other feeder is in exactly one stage.
@@ -11,3 +12,14 @@
 4. If my current plan keeps rule 1, I'm never given a worse one, or asked to move feeders for no gain.
 5. The list of changes has every feeder whose stage would change, and no other.
 6. The command stops at its time limit, and prints the best plan that it has.
+
+## Other rules
+- The time limit starts once the files are read. Each core finishes its batch of moves before it stops, which takes a fraction of a second. Ctrl-C ends the command with no plan.
+- The search uses all of its time, unless there's just one stage or no feeder can be shed. Then it answers at once.
+- Before the search, even with `0s`, a protected feeder is taken out of its stage, and an unprotected one that has no stage is put in one.
+- If several outcomes are equally bad, the worst is the first of their stages, and that stage's first profile, in the files' order.
+- Demand is from -2,147,483,648 to 2,147,483,647 kW, and is negative where a feeder exports. A target is from 0 to that maximum. A fraction or a blank is refused, and never rounded or taken as 0.
+- `protected` may be in capitals, but may not be blank.
+- The feeders and demand files must list the same feeders, protected ones too, once each. There has to be at least one feeder, stage and profile.
+- Names are compared exactly, apart from spaces around them. Rows and columns may be in any order, and other columns in the stages and feeders files are ignored.
+- A stage may end up with no feeders.
