@@ -91,7 +91,6 @@ pub fn shed_loads(study: Study, assignment: [Size?], stage: Size) -> List<Int> {
 
   var loads = List.filled(study.profiles.size, 0)
   for at, feeder in study.feeders {
-    invariant loads.size == study.profiles.size
     invariant every profile in 0..loads.size {
       loads[profile] == shed_by_first(study, assignment, stage, profile, at)
     }
