@@ -14,6 +14,9 @@ const max_change_weight = 10.0
 // A round's length, so that it takes about as long as scoring a plan from scratch.
 const moves_per_feeder = 8
 
+// A round of a large study can take seconds, so it looks at the time after each batch of moves.
+const moves_per_batch = 256
+
 // An attempt either tries to get every stage below the best deviation that it has seen, or is
 // content to match that, which leaves it more room to undo changes.
 type Aim = lower_deviation | fewer_changes
@@ -60,11 +63,14 @@ fn mean_demand(study: Study, profile: Size) -> F64 {
 
 pub fn Attempt.is_over(self) -> Bool { @rounds_left == 0 }
 
-// Tries a batch of moves at one temperature. It's short, so that the caller can watch the time.
-pub fn Attempt.run_round(edit self, edit rng: random.Rng) {
+// Tries moves at one temperature, and stops early if the time is up.
+pub fn Attempt.run_round(edit self, edit rng: random.Rng, is_time_up: fn() -> Bool) {
   require not @is_over()
 
-  for _ in 0..moves_per_feeder * @best_assignment.size { @try_move(edit rng) }
+  for count in 1..=moves_per_feeder * @best_assignment.size {
+    @try_move(edit rng)
+    if count % moves_per_batch == 0 and is_time_up() { break }
+  }
 
   @temperature *= @cooling
   @rounds_left -= 1

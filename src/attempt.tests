@@ -1,5 +1,6 @@
 import ./model
-import ./samples { small_study }
+import ./samples { small_study, town }
+import ./study { Feeder }
 
 test "an attempt's best never gets worse, and has the score that it says" (seed: u64) {
   var rng = random.new(seed)
@@ -9,7 +10,7 @@ test "an attempt's best never gets worse, and has the score that it says" (seed:
   start = Plan(study, study.starting_assignment())
   var attempt = Attempt(start, 5, edit rng), previous = model.score(study.value, start.assignment)
   for _ in 0..5 {
-    attempt.run_round(edit rng)
+    attempt.run_round(edit rng, () => false)
     score = model.score(study.value, attempt.best_assignment)
     expect score <= previous
     expect score == (attempt.best_score.deviation, attempt.best_score.changes)
@@ -17,4 +18,16 @@ test "an attempt's best never gets worse, and has the score that it says" (seed:
   }
 
   expect attempt.is_over()
+}
+
+test "once the time is up, a round stops after one batch, and keeps what that gained" {
+  feeder = Feeder { name: "farm", is_protected: false, current_stage: 0, demand: [9, 9] }
+  study = Frozen.of(Study { ..town(), feeders: List.filled(10 * moves_per_batch, feeder) })
+  start = Plan(study, study.starting_assignment())
+  var rng = random.new(1)
+  var attempt = Attempt(start, 5, edit rng)
+  attempt.run_round(edit rng, () => true)
+
+  expect attempt.best_score.beats(start.score())
+  expect attempt.best_score.changes <= moves_per_batch
 }

@@ -46,7 +46,7 @@ fn explore(start: Plan, edit rng: random.Rng) {
     from = if rng.chance(restart_chance) { copy start } else { Best.plan() }
     var attempt = Attempt(from, rng.between(min_rounds, max_rounds), edit rng)
     while not attempt.is_over() {
-      attempt.run_round(edit rng)
+      attempt.run_round(edit rng, tasks.is_canceled)
 
       // This test only saves scoring a hopeless candidate. `offer` makes the one that counts.
       if attempt.best_score.beats(Best.score()) {

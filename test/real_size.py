@@ -7,6 +7,9 @@ import subprocess
 import time
 from dataclasses import dataclass
 
+# NOTES.md lets a search run over its time limit by "a fraction of a second".
+MAX_OVERRUN_SECONDS = 0.5
+
 
 @dataclass
 class Study:
@@ -55,7 +58,7 @@ def save(path, header, rows):
             print(*row, sep=",", file=file)
 
 
-def search(study, seconds, task_count):
+def save_study(study):
     profiles = [f"p{n}" for n in range(len(study.demand["f0"]))]
     save("stages.csv", ["stage", "target_kw"], study.targets.items())
     save("feeders.csv", ["feeder", "stage", "protected"], (
@@ -64,14 +67,26 @@ def search(study, seconds, task_count):
     ))
     save("demand.csv", ["feeder", *profiles], ([name, *row] for name, row in study.demand.items()))
 
+
+def run(seconds, task_count):
+    """Returns the output for the study that was saved last, and the seconds that it took."""
     start = time.monotonic()
     output = subprocess.check_output([
         os.environ["PROGRAM"], "--stages", "stages.csv", "--feeders", "feeders.csv",
         "--demand", "demand.csv", "--time-limit", f"{seconds}s", "--tasks", str(task_count),
     ], text=True)
-    elapsed = time.monotonic() - start
-    assert seconds <= elapsed < seconds + 3, f"a search of {seconds} s took {elapsed} s"
-    return output
+    return output, time.monotonic() - start
+
+
+def deviations_before_and_after(study, seconds, task_count):
+    save_study(study)
+    before, overhead = run(0, task_count)  # Reading and printing aren't part of the time limit.
+    assert overhead < 3, f"it took {overhead} s with no search"
+    after, elapsed = run(seconds, task_count)
+    assert seconds <= elapsed < overhead + seconds + MAX_OVERRUN_SECONDS, (
+        f"a search of {seconds} s took {elapsed} s, where one of 0 s took {overhead} s"
+    )
+    return checked_deviation(study, before), checked_deviation(study, after)
 
 
 def checked_deviation(study, output):
@@ -112,8 +127,15 @@ for feeder_count, profile_count, stage_count, task_count in [
     (2_000, 900, 12, 16),
 ]:
     study = seasonal_study(feeder_count, profile_count, stage_count)
-    before = checked_deviation(study, search(study, 0, task_count))
-    after = checked_deviation(study, search(study, 3, task_count))
+    before, after = deviations_before_and_after(study, 3, task_count)
     bound = lower_bound(study)
     print(f"{feeder_count} feeders, {task_count} tasks: {before} to {after} kW, bound {bound:.0f}")
     assert after <= 1.05 * bound < before
+
+# With so many feeders, all in one stage, the first round of moves would take seconds. The search
+# has to break it off, and still print what it has gained.
+study = seasonal_study(80_000, 20, 12)
+study.current = dict.fromkeys(study.current, "s0")
+before, after = deviations_before_and_after(study, 0.5, 16)
+print(f"80000 feeders in one stage: {before} to {after} kW")
+assert after < before
