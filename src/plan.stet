@@ -24,6 +24,7 @@ pub type Plan {
   // The harm, stated without `allows`: no protected feeder is shed, and no other is left out.
   claim @assignment.size == @study.feeders.size
     and every at, feeder in @study.feeders { feeder.is_protected == (@assignment[at] is none) }
+  claim every stage in @assignment { (stage else 0) < @study.stages.size }
   claim is_worst(@study.value, @assignment, @worst)
   claim @changed_feeders == range_list(0, @assignment.size)
     .filter(at => @assignment[at] != @study.feeders[at].current_stage)

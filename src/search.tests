@@ -18,6 +18,18 @@ test "a small study gets the best of all its assignments" (seed: u64) {
     == assignments.map(each => model.score(study, each)).min()
 }
 
+test "with no time to search, only the feeders that break the rules change" (seed: u64) {
+  sim.set_max_delay(0ms)
+  var rng = random.new(seed)
+  study = small_study(edit rng)
+  plan = find_plan(Frozen.of(study), Settings { ..brief, time_limit: 0s })
+
+  for at, feeder in study.feeders {
+    is_misplaced = feeder.is_protected == (feeder.current_stage is not none)
+    expect (plan.assignment[at] != feeder.current_stage) == is_misplaced
+  }
+}
+
 test "a current plan that can only be matched is kept" {
   sim.set_max_delay(0ms)
   var feeders = town().feeders

@@ -39,6 +39,13 @@ pub fn Study.starting_assignment(self) -> Assignment {
   claim @allows(result)
   claim if @allows(@current_assignment()) { result == @current_assignment() }
 
+  // A repair moves no feeder that's in a stage and may stay there.
+  claim every at, feeder in @feeders {
+    if feeder.current_stage is not none and not feeder.is_protected {
+      result[at] == feeder.current_stage
+    }
+  }
+
   List.filled_by(@feeders.size, at => {
     feeder = @feeders[at]
     if feeder.is_protected { none } else { some(feeder.current_stage else (at % @stages.size)) }
@@ -47,5 +54,10 @@ pub fn Study.starting_assignment(self) -> Assignment {
 
 // Returns whether more than one assignment is allowed.
 pub fn Study.has_choices(self) -> Bool {
+  // The harm: the search is never skipped when it has something to find.
+  claim every other: Assignment {
+    if not result and @allows(other) { other == @starting_assignment() }
+  }
+
   @stages.size > 1 and @feeders.any(feeder => not feeder.is_protected)
 }
