@@ -22,19 +22,22 @@ const moves_per_batch = 256
 type Aim = lower_deviation | fewer_changes
 
 pub type Attempt {
-  pub readonly best_assignment: Assignment,
+  best_assignment: Assignment,
   pub readonly best_score: Score,
-  walk: Walk,
+  pub readonly walk: Walk,
   aim: Aim,
   change_weight: F64,
   temperature: F64,
   cooling: F64,  // The temperature is multiplied by this after each round.
   rounds_left: Int,
 }
+  claim @walk.study.allows(@best_assignment)
+  claim every method { @walk.study == old @walk.study }
 
 // No one setting suits every study, so each attempt draws its own. The study has to have choices.
 pub fn Attempt.new(start: Plan, rounds: Int, edit rng: random.Rng) -> Attempt {
   require rounds > 0
+  claim result.walk.study == start.study
 
   profile = rng.below(start.study.profiles.size)
   temperature = max(mean_demand(start.study.value, profile), 1.0).pow(rng.float())
@@ -59,6 +62,13 @@ fn mean_demand(study: Study, profile: Size) -> F64 {
   }
 
   F64(total) / F64(count)
+}
+
+// Scores the best assignment from scratch, which takes about as long as a round.
+pub fn Attempt.best_plan(self) -> Plan {
+  claim result.study == @walk.study
+
+  Plan(@walk.study, copy @best_assignment)
 }
 
 pub fn Attempt.is_over(self) -> Bool { @rounds_left == 0 }

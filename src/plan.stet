@@ -31,6 +31,7 @@ pub type Plan {
 
 pub fn Plan.new(study: Frozen<Study>, take assignment: Assignment) -> Plan {
   require study.allows(assignment)
+  proved require study.allows(assignment)  // So no caller can fail that check.
   claim result.study == study and result.assignment == old assignment
 
   worst = worst_outcome(study.value, assignment)

@@ -49,9 +49,7 @@ fn explore(start: Plan, edit rng: random.Rng) {
       attempt.run_round(edit rng, tasks.is_canceled)
 
       // This test only saves scoring a hopeless candidate. `offer` makes the one that counts.
-      if attempt.best_score.beats(Best.score()) {
-        _ = offer(Plan(start.study, copy attempt.best_assignment))
-      }
+      if attempt.best_score.beats(Best.score()) { _ = offer(attempt.best_plan()) }
 
       // Yielding comes last, or a crowd of tasks could spend the whole time limit setting up.
       if not tasks.yield_now() { return }

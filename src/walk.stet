@@ -9,15 +9,19 @@ pub data Move { feeder: Size, from: Size, to: Size, partner: Size? }
 
 pub type Walk {
   pub readonly assignment: Assignment,
-  study: Frozen<Study>,
+  pub readonly study: Frozen<Study>,
   sheddable_feeders: List<Size>,
   changed_feeders: List<Size>,  // Sheddable ones only.
   forced_changes: Int,          // The protected feeders that the current plan sheds.
   gaps: List<Gaps>,             // One for each stage.
   no_demand: List<Kilowatts>,   // This stands in for the partner of a move that has none.
 }
+  claim @study.allows(@assignment)
+  claim @gaps.size == @study.stages.size
 
 pub fn Walk.new(plan: Plan) -> Walk {
+  claim result.study == plan.study and result.assignment == plan.assignment
+
   study = plan.study
   var sheddable_feeders = List<Size>(), changed_feeders = List<Size>()
   for at, feeder in study.feeders {
@@ -48,8 +52,21 @@ pub fn Walk.score(self) -> Score {
   Score { deviation, changes: @forced_changes + @changed_feeders.size }
 }
 
+// The move takes feeders that are in a stage, so not protected ones, to another of the stages.
+pub spec fn Walk.can_make(self, move: Move) -> Bool {
+  move.to < @study.stages.size
+    and move.to != move.from
+    and move.feeder < @assignment.size
+    and @assignment[move.feeder] == move.from
+    and if move.partner is some(partner) {
+      partner < @assignment.size and @assignment[partner] == move.to
+    }
+}
+
 // The study has to have choices.
 pub fn Walk.random_move(self, edit rng: random.Rng) -> Move {
+  claim @can_make(result)
+
   feeder = @random_feeder(edit rng)
   from = @stage_of(feeder)
   partner = @random_feeder(edit rng)
@@ -110,6 +127,9 @@ pub fn Walk.can_afford(self, move: Move, goal: Int, allowance: Int) -> Bool {
 fn overshoot(deviation: Int, goal: Int) -> Int { max(deviation - goal, 0) }
 
 pub fn Walk.apply(edit self, move: Move) {
+  proved require @can_make(move)
+  claim @study == old @study
+
   @reassign(move.feeder, move.to)
   if move.partner is some(partner) { @reassign(partner, move.from) }
 
@@ -125,6 +145,9 @@ pub fn Walk.apply(edit self, move: Move) {
 }
 
 fn Walk.reassign(edit self, feeder: Size, to: Size) {
+  proved require feeder < @assignment.size and @assignment[feeder] is not none
+  proved require to < @study.stages.size
+
   home = @study.feeders[feeder].current_stage
   if home == @assignment[feeder] { @changed_feeders.push(feeder) }
   if home == to { @changed_feeders.retain(each => each != feeder) }
