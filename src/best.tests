@@ -1,5 +1,7 @@
 import concurrency_check { Call, Timing }
 import cores
+import sim
+import tasks
 import ./model
 import ./samples { town }
 import ./study { Assignment, Feeder, Study }
@@ -29,7 +31,7 @@ fn Sample.assignment(self) -> Assignment {
 fn Sample.plan(self) -> Plan { Plan(town_with_ties(), @assignment()) }
 
 test "only a lower deviation, or an equal one with fewer changes, replaces the best" {
-  with Best = Holder { held: Sample.current.plan() } {
+  with Best = Holder(Sample.current.plan()) {
     expect not offer(Sample.worst.plan())
     expect not offer(Sample.current.plan())
     expect offer(Sample.both_spares_moved.plan())
@@ -66,7 +68,7 @@ test "offers from several cores leave the best that some order of them would" (
   second: Requests,
   third: Requests,
 ) {
-  with Best = Holder { held: Sample.worst.plan() } {
+  with Best = Holder(Sample.worst.plan()) {
     simulate(only: [], () => {
       var histories = cores.map([first, second, third], requests => {
         requests.map(request => concurrency_check.call(request, Timing {}, answer))
@@ -82,11 +84,32 @@ test "offers from several cores leave the best that some order of them would" (
 }
 
 test "the best of the plans that are offered at once is never lost" {
-  with Best = Holder { held: Sample.worst.plan() } {
+  with Best = Holder(Sample.worst.plan()) {
     simulate(only: [], () => {
       _ = cores.map([Sample.current, :ideal, :spare_moved], sample => offer(sample.plan()))
     })
 
     expect Best.plan().assignment == Sample.ideal.assignment()
   }
+}
+
+fn is_refused(misuse: concurrent fn(edit Holder)) -> Bool {
+  tasks.isolated(() => {
+    var holder = Holder(Sample.current.plan())
+    misuse(edit holder)
+    false
+  }) catch _ {
+    true
+  }
+}
+
+test "the holder checks at run time what the proofs rest on" {
+  sim.allow_panics(4)
+  expect not is_refused((edit holder) => holder.replace(Sample.ideal.plan()))
+
+  of_another_study = Plan(Frozen.of(town()), [none, 1, 0, 0, 1])
+  expect is_refused((edit holder) => holder.replace(of_another_study))
+  expect is_refused((edit holder) => holder.replace(Sample.worst.plan()))
+  expect is_refused((edit holder) => holder.decline(Sample.ideal.plan().score()))
+  expect is_refused((edit holder) => { _ = holder.finish(Sample.worst.plan()) })
 }

@@ -20,12 +20,29 @@ const min_rounds = 8
 
 pub fn find_plan(study: Frozen<Study>, settings: Settings) -> Plan {
   claim never uses Best.replace except [offer]
+  claim result.study == study
+
+  // The harm: a planner whose plan keeps the rules is only asked to change it for a real gain.
+  claim if study.allows(study.current_assignment()) {
+    result.assignment == study.current_assignment()
+      or result.worst.deviation < Plan(study, study.current_assignment()).worst.deviation
+  }
+
+  // No offer beats the result. There's one holder for all offers, and it's read after the last.
+  claim if study.has_choices() {
+    any Holder.finish(holder) returned plan {
+      plan == result and every score in holder.offered { not score.beats(result.score()) }
+    }
+  }
+
+  claim Holder.new.calls.size <= 1
+  claim before offer { Holder.finish never called }
 
   start = Plan(study, study.starting_assignment())
   if not study.has_choices() { return start }
 
   core_count = min(cores.count(), settings.task_count)
-  with Best = Holder { held: start } {
+  with Best = Holder(start) {
     // Being cut short is the only way that the tasks end.
     _ = tasks.within(settings.time_limit, () => cores.each(core_count, core => {
       tasks.each_index((settings.task_count - core).ceil_div(core_count), at => {
@@ -34,7 +51,7 @@ pub fn find_plan(study: Frozen<Study>, settings: Settings) -> Plan {
       })
     }))
 
-    Best.plan()
+    Best.finish(start)
   }
 }
 
