@@ -50,6 +50,17 @@ fn complain(exit_code: u8, message: Str) -> u8 {
 }
 
 fn main() -> u8 {
+  // The search gets the options that were given, and the study that was read.
+  claim before search.find_plan(study, settings) {
+    last load_study(options) returned loaded
+      and study.value == loaded
+      and settings.time_limit == options.time_limit
+      and settings.task_count == options.tasks
+      and settings.seed == options.seed
+  }
+
+  claim before report.describe(plan) { last search.find_plan returned found and plan == found }
+
   options = cli.read<Options>("block-search") catch e { return cli.report(e) }
   study = Frozen.of(load_study(options)) catch e {
     return match e {

@@ -38,21 +38,35 @@ pub fn find_plan(study: Frozen<Study>, settings: Settings) -> Plan {
   claim Holder.new.calls.size <= 1
   claim before offer { Holder.finish never called }
 
+  // The tasks are those that the settings ask for, and each explores with a stream of their seed.
+  claim if study.has_choices() { run_tasks(settings) called }
+  claim before explore(_, rng) {
+    any random.stream(seed, number) returned stream {
+      seed == settings.seed and 0 <= number < settings.task_count and identical(rng, stream)
+    }
+  }
+
   start = Plan(study, study.starting_assignment())
   if not study.has_choices() { return start }
 
-  core_count = min(cores.count(), settings.task_count)
   with Best = Holder(start) {
-    // Being cut short is the only way that the tasks end.
-    _ = tasks.within(settings.time_limit, () => cores.each(core_count, core => {
-      tasks.each_index((settings.task_count - core).ceil_div(core_count), at => {
-        var rng = random.stream(settings.seed, core + at * core_count)
-        explore(start, edit rng)
-      })
-    }))
-
+    run_tasks(settings, (edit rng) => explore(start, edit rng))
     Best.finish(start)
   }
+}
+
+// Runs `work` in every task at once, each with its own generator, and cancels them all at the time
+// limit. The tasks are dealt out to the cores in turn.
+fn run_tasks(settings: Settings, work: concurrent fn(edit random.Rng)) {
+  core_count = min(cores.count(), settings.task_count)
+
+  // Being cut short is the only way that the tasks end.
+  _ = tasks.within(settings.time_limit, () => cores.each(core_count, core => {
+    tasks.each_index((settings.task_count - core).ceil_div(core_count), at => {
+      var rng = random.stream(settings.seed, core + at * core_count)
+      work(edit rng)
+    })
+  }))
 }
 
 // Makes attempts until the time is up. They get longer, so that a short search finishes some and a

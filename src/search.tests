@@ -54,3 +54,39 @@ test "there's no wait if only one assignment is allowed" {
   expect Clock.monotonic() - start < 1s
   expect plan.changed_feeders == [1, 2, 3, 4]
 }
+
+// What each task draws first from its generator, and when it starts.
+data Start { first_draw: u64, time: MonotonicTime }
+data StartLog { starts: List<Start> = [] }
+locked port Starts = StartLog { add, list }
+
+fn StartLog.add(edit self, start: Start) { @starts.push(start) }
+fn StartLog.list(self) -> List<Start> { @starts }
+
+test "as many tasks as were asked for run at once, each with its own stream of the seed" {
+  sim.set_max_delay(0ms)
+  cores.at_most(each(1, 2, 3, 4))
+  settings = Settings { time_limit: 1h, task_count: each(1, 2, 3, 7, 16), seed: each(1, 2, -5) }
+  begun = Clock.monotonic()
+  starts = with Starts = StartLog {} {
+    run_tasks(settings, (edit rng) => {
+      Starts.add(Start { first_draw: rng.next(), time: Clock.monotonic() })
+      _ = tasks.sleep(2h)
+    })
+
+    Starts.list()
+  }
+
+  draws = starts.map(start => start.first_draw)
+  expect Set.of(draws).size == settings.task_count
+  expect draws.sorted()
+    == List
+      .filled_by(settings.task_count, number => {
+        var stream = random.stream(settings.seed, number)
+        stream.next()
+      })
+      .sorted()
+
+  expect starts.all(start => start.time - begun < 1s)
+  expect Clock.monotonic() - begun == 1h
+}

@@ -6,6 +6,7 @@ import random
 import subprocess
 import time
 from dataclasses import dataclass
+from pathlib import Path
 
 # NOTES.md lets a search run over its time limit by "a fraction of a second".
 MAX_OVERRUN_SECONDS = 0.5
@@ -68,14 +69,30 @@ def save_study(study):
     save("demand.csv", ["feeder", *profiles], ([name, *row] for name, row in study.demand.items()))
 
 
-def run(seconds, task_count):
-    """Returns the output for the study that was saved last, and the seconds that it took."""
-    start = time.monotonic()
-    output = subprocess.check_output([
+def command(seconds, task_count):
+    """Returns the command that searches the study that was saved last."""
+    return [
         os.environ["PROGRAM"], "--stages", "stages.csv", "--feeders", "feeders.csv",
         "--demand", "demand.csv", "--time-limit", f"{seconds}s", "--tasks", str(task_count),
-    ], text=True)
+    ]
+
+
+def run(seconds, task_count):
+    start = time.monotonic()
+    output = subprocess.check_output(command(seconds, task_count), text=True)
     return output, time.monotonic() - start
+
+
+def count_busy_threads(core_count, task_count):
+    """Returns how many threads compute for over a tenth as long as the busiest, on Linux."""
+    environment = {**os.environ, "STET_CORES": str(core_count)}
+    with subprocess.Popen(command(2, task_count), env=environment, stdout=subprocess.PIPE) as child:
+        time.sleep(1)
+        stats = Path(f"/proc/{child.pid}/task").glob("*/stat")
+        user_times = [int(stat.read_text().rpartition(")")[2].split()[11]) for stat in stats]
+        child.communicate()
+    assert child.returncode == 0
+    return sum(ticks > max(user_times) / 10 for ticks in user_times)
 
 
 def deviations_before_and_after(study, seconds, task_count):
@@ -139,3 +156,8 @@ study.current = dict.fromkeys(study.current, "s0")
 before, after = deviations_before_and_after(study, 0.5, 16)
 print(f"80000 feeders in one stage: {before} to {after} kW")
 assert after < before
+
+if Path("/proc/self/task").exists():
+    save_study(seasonal_study(200, 300, 6))
+    assert count_busy_threads(core_count=3, task_count=16) == 3
+    assert count_busy_threads(core_count=3, task_count=2) == 2
