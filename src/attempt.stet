@@ -37,7 +37,7 @@ pub type Attempt {
 // No one setting suits every study, so each attempt draws its own. The study has to have choices.
 pub fn Attempt.new(start: Plan, rounds: Int, edit rng: random.Rng) -> Attempt {
   require rounds > 0
-  claim result.walk.study == start.study
+  claim result.walk.study == start.study and result.walk.assignment == start.assignment
 
   profile = rng.below(start.study.profiles.size)
   temperature = max(mean_demand(start.study.value, profile), 1.0).pow(rng.float())

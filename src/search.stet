@@ -72,9 +72,11 @@ fn run_tasks(settings: Settings, work: concurrent fn(edit random.Rng)) {
 // Makes attempts until the time is up. They get longer, so that a short search finishes some and a
 // long one cools slowly.
 fn explore(start: Plan, edit rng: random.Rng) {
+  claim before Attempt.new(from, _, _) { last choose_origin returned origin and from == origin }
+
   var max_rounds = 2 * min_rounds
   while not tasks.is_canceled() {
-    from = if rng.chance(restart_chance) { copy start } else { Best.plan() }
+    from = choose_origin(start, edit rng)
     var attempt = Attempt(from, rng.between(min_rounds, max_rounds), edit rng)
     while not attempt.is_over() {
       attempt.run_round(edit rng, tasks.is_canceled)
@@ -88,4 +90,9 @@ fn explore(start: Plan, edit rng: random.Rng) {
 
     max_rounds += max_rounds / 4
   }
+}
+
+// Returns the plan for a task's next attempt to begin from.
+fn choose_origin(start: Plan, edit rng: random.Rng) -> Plan {
+  if rng.chance(restart_chance) { copy start } else { Best.plan() }
 }

@@ -1,6 +1,7 @@
 import sim
 import ./model
 import ./samples { small_study, town }
+import ./study { Feeder, Kilowatts, Stage }
 
 // The simulated clock hardly moves while tasks compute, so even this is thousands of rounds.
 const brief = Settings { time_limit: 1ms, task_count: 3, seed: 1 }
@@ -89,4 +90,47 @@ test "as many tasks as were asked for run at once, each with its own stream of t
 
   expect starts.all(start => start.time - begun < 1s)
   expect Clock.monotonic() - begun == 1h
+}
+
+test "about three attempts in four begin from the latest shared best, and the rest afresh" {
+  study = Frozen.of(town())
+  start = Plan(study, [none, 0, 0, 0, 0])
+  var rng = random.new(1)
+  with Best = Holder(start) {
+    for best in [Plan(study, [none, 0, 0, 1, 1]), Plan(study, [none, 1, 0, 0, 1])] {
+      expect offer(best)
+      origins = List.filled_by(1000, _ => choose_origin(start, edit rng))
+      expect origins.all(origin => origin == best or origin == start)
+      expect 700 <= origins.count(origin => origin == best) <= 800
+    }
+  }
+}
+
+// The two feeders of each pair add up to 1,000 kW in every profile. So a plan is perfect if it puts
+// ten whole pairs in each stage, but a brief search from the current plan doesn't find one.
+fn paired_study() -> Study {
+  var rng = random.new(1), feeders = List<Feeder>()
+  profiles = List.filled_by(6, at => "profile {at}")
+  for pair in 0..30 {
+    demand = profiles.map(_ => Kilowatts(if pair == 0 { 3 } else { rng.below(1000) }))
+    feeder = Feeder { name: "{pair}a", is_protected: false, current_stage: 0, demand }
+    feeders.push(feeder)
+    feeders.push(Feeder { ..feeder, name: "{pair}b", demand: demand.map(kw => 1000 - kw) })
+  }
+
+  stages = List.filled_by(3, at => Stage { name: "stage {at}", target: 10_000 })
+  Study { profiles, stages, feeders }
+}
+
+test "the tasks finish a plan that was shared when it was one move from perfect" {
+  sim.set_max_delay(0ms)
+  study = Frozen.of(paired_study())
+  start = Plan(study, study.starting_assignment())
+  var assignment = List.filled_by(60, at => some(Size(at / 20)))
+  assignment[0] = 1  // This feeder is so small that no unrelated plan beats the shared one.
+  with Best = Holder(start) {
+    expect offer(Plan(study, assignment))
+    run_tasks(Settings { ..brief, seed: each(1, 2, 3) }, (edit rng) => explore(start, edit rng))
+    expect Best.score().deviation == 0
+  }
 }
