@@ -31,12 +31,12 @@ pub type Attempt {
   cooling: F64,  // The temperature is multiplied by this after each round.
   rounds_left: Int,
 }
-  claim @walk.study.allows(@best_assignment)
+  claim @walk.study.has_choices() and @walk.study.allows(@best_assignment)
   claim every method { @walk.study == old @walk.study }
 
-// No one setting suits every study, so each attempt draws its own. The study has to have choices.
+// No one setting suits every study, so each attempt draws its own.
 pub fn Attempt.new(start: Plan, rounds: Int, edit rng: random.Rng) -> Attempt {
-  require rounds > 0
+  require rounds > 0, start.study.has_choices()
   claim result.walk.study == start.study and result.walk.assignment == start.assignment
 
   profile = rng.below(start.study.profiles.size)

@@ -18,6 +18,13 @@ pub type Walk {
 }
   claim @study.allows(@assignment)
   claim @gaps.size == @study.stages.size
+  claim every feeder in @sheddable_feeders { is_sheddable(@study.value, feeder) }
+  claim every feeder in @changed_feeders { is_sheddable(@study.value, feeder) }
+  claim if @study.has_choices() { @sheddable_feeders.size > 0 }
+
+spec fn is_sheddable(study: Study, feeder: Int) -> Bool {
+  0 <= feeder < study.feeders.size and not study.feeders[feeder].is_protected
+}
 
 pub fn Walk.new(plan: Plan) -> Walk {
   claim result.study == plan.study and result.assignment == plan.assignment
@@ -63,9 +70,10 @@ pub spec fn Walk.can_make(self, move: Move) -> Bool {
     }
 }
 
-// The study has to have choices.
 pub fn Walk.random_move(self, edit rng: random.Rng) -> Move {
+  proved require @study.has_choices()
   claim @can_make(result)
+  claim never panics
 
   feeder = @random_feeder(edit rng)
   from = @stage_of(feeder)
