@@ -1,4 +1,5 @@
-import ./samples { demand_csv, feeders_csv, stages_csv, town }
+import random
+import ./samples { demand_csv, feeders_csv, small_study, stages_csv, town }
 
 // Returns the mistake that's found once `good` is replaced by `bad` in one of the town's files.
 fn mistake_after(source: Source, good: Str, bad: Str) -> Text {
@@ -28,6 +29,31 @@ test "rows and columns may be in any order, as a spreadsheet saves them" {
       Feeder { name: "Oak", is_protected: false, current_stage: none, demand: [-4, 3] },
     ],
   }
+}
+
+fn csv_file(header: Str, rows: [Text]) -> Text { "{header}\n{rows.join("\n")}\n" }
+
+// Every proof begins from the Study, so none would notice a feeder that got another's row.
+test "a study reads back from its files, whatever the order of the demand's rows" (seed: u64) {
+  var rng = random.new(seed)
+  study = small_study(edit rng)
+  if study.feeders.is_empty() { return }
+
+  stage_rows = study.stages.map(stage => "{stage.name},{stage.target}")
+  feeder_rows = study.feeders.map(feeder => {
+    stage = if feeder.current_stage is some(at) { study.stages[at].name[..] } else { "" }
+    "{feeder.name},{stage},{if feeder.is_protected { "yes" } else { "no" }}"
+  })
+
+  var demand_rows =
+    study.feeders.map(feeder => "{feeder.name},{feeder.demand.map(kw => "{kw}").join(",")}")
+  rng.shuffle(edit demand_rows)
+
+  expect study == read_study(
+    csv_file("stage,target_kw", stage_rows),
+    csv_file("feeder,stage,protected", feeder_rows),
+    csv_file("feeder,{study.profiles.join(",")}", demand_rows),
+  )
 }
 
 test mistake_after {
