@@ -15,6 +15,7 @@
 
 ## Other rules
 - The time limit starts once the files are read. Each core finishes its batch of moves before it stops, which takes a fraction of a second. Ctrl-C ends the command with no plan.
+- The tasks on a core take turns, so a short search of a large study may end before all of them have begun.
 - The search uses all of its time, unless there's just one stage or no feeder can be shed. Then it answers at once.
 - Before the search, even with `0s`, a protected feeder is taken out of its stage, and an unprotected one that has no stage is put in one.
 - If several outcomes are equally bad, the worst is the first of their stages, and that stage's first profile, in the files' order.
