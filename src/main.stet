@@ -52,7 +52,8 @@ fn complain(exit_code: u8, message: Str) -> u8 {
 fn main() -> u8 {
   // The search gets the options that were given, and the study that was read.
   claim before search.find_plan(study, settings) {
-    last load_study(options) returned loaded
+    last cli.read<Options> returned options
+      and last load_study(options) returned loaded
       and study.value == loaded
       and settings.time_limit == options.time_limit
       and settings.task_count == options.tasks
