@@ -157,6 +157,18 @@ before, after = deviations_before_and_after(study, 0.5, 16)
 print(f"80000 feeders in one stage: {before} to {after} kW")
 assert after < before
 
+# One stage is far from its target, so the search can move feeders among the others at no cost, and
+# is still doing that when the time is up. Moving a feeder that has no demand can't gain anything.
+study = seasonal_study(10_000, 200, 12)
+study.targets["s0"] *= 3
+spares = {f"f{n}" for n in range(2, 10_000, 20)}
+study.demand.update(dict.fromkeys(spares, [0] * 200))
+save_study(study)
+output, _ = run(0.5, 16)
+checked_deviation(study, output)
+moved_spares = spares.intersection(output.split("\n\n")[1].split())
+assert not moved_spares, f"{len(moved_spares)} of {len(spares)} feeders with no demand would move"
+
 if Path("/proc/self/task").exists():
     save_study(seasonal_study(200, 300, 6))
     assert count_busy_threads(core_count=3, task_count=16) == 3
