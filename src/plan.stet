@@ -83,6 +83,24 @@ spec fn is_worst(study: Study, assignment: [Size?], worst: Outcome) -> Bool {
     }
 }
 
+// No stage is further than `limit` from its target in any profile.
+pub spec fn is_within(study: Study, assignment: [Size?], limit: Int) -> Bool {
+  every stage in 0..study.stages.size {
+    every profile in 0..study.profiles.size {
+      deviation_at(study, assignment, stage, profile) <= limit
+    }
+  }
+}
+
+// The plan would have a higher deviation without any one of its moves from a stage to another.
+pub spec fn Plan.needs_every_move(self) -> Bool {
+  every at, feeder in @study.feeders {
+    if not feeder.is_protected and feeder.current_stage is some(home) and @assignment[at] != home {
+      not is_within(@study.value, @assignment.with_item_at(at, home), @worst.deviation)
+    }
+  }
+}
+
 // Returns the load that a stage sheds in each profile.
 pub fn shed_loads(study: Study, assignment: [Size?], stage: Size) -> List<Int> {
   require assignment.size == study.feeders.size

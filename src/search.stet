@@ -28,6 +28,9 @@ pub fn find_plan(study: Frozen<Study>, settings: Settings) -> Plan {
       or result.worst.deviation < Plan(study, study.current_assignment()).worst.deviation
   }
 
+  // The harm: one useful move doesn't bring useless ones along with it.
+  claim result.needs_every_move()
+
   // No offer beats the result. There's one holder for all offers, and it's read after the last.
   claim if study.has_choices() {
     any Holder.finish(holder) returned plan {

@@ -135,7 +135,27 @@ def checked_deviation(study, output):
         f"Worst stage: {stage} (sheds {shed} kW, target {study.targets[stage]} kW)",
         f"Changes: {len(expected_changes)}",
     ]
+
+    needless = needless_moves(study, new, deviation)
+    assert not needless, f"{len(needless)} of {len(expected_changes)} changes gain nothing"
     return deviation
+
+
+def needless_moves(study, new, deviation):
+    """Returns each moved feeder that could go back alone, with no higher deviation."""
+    loads = {s: total_demand(study, [f for f in new if new[f] == s]) for s in study.targets}
+
+    def fits(stage, sign, feeder):
+        return all(
+            abs(load + sign * kw - study.targets[stage]) <= deviation
+            for load, kw in zip(loads[stage], study.demand[feeder])
+        )
+
+    return [
+        feeder for feeder, home in study.current.items()
+        if feeder not in study.protected and home not in ("", new[feeder])
+        and fits(new[feeder], -1, feeder) and fits(home, +1, feeder)
+    ]
 
 
 for feeder_count, profile_count, stage_count, task_count in [
