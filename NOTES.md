@@ -9,12 +9,12 @@
 1. A protected feeder is never shed, and every other feeder is in exactly one stage.
 2. The score that I'm shown is true. It's the largest absolute difference between shed load and target, in whole kilowatts, over all profiles and stages, and it occurs at the profile and stage that are named.
 3. The shared best is replaced only by a plan with a strictly lower worst deviation, or an equal one with fewer changes. So it never gets worse, and a better plan is never lost, however many tasks offer theirs at once.
-4. If my current plan keeps rule 1, I'm never given a worse one, or asked to move feeders for no gain.
+4. If my current plan keeps rule 1, I'm never given a worse one. I'm never asked to move a feeder from one stage to another for no gain: leaving out any one such move would raise the worst deviation.
 5. The list of changes has every feeder whose stage would change, and no other.
 6. The command stops at its time limit, and prints the best plan that it has.
 
 ## Other rules
-- The time limit starts once the files are read. Each core finishes its batch of moves before it stops, which takes a fraction of a second. Ctrl-C ends the command with no plan.
+- The time limit starts once the files are read. Each core finishes its batch of moves before it stops, and then the useless moves are undone, which together take a fraction of a second. Ctrl-C ends the command with no plan.
 - The tasks on a core take turns, so a short search of a large study may end before all of them have begun.
 - The search uses all of its time, unless there's just one stage or no feeder can be shed. Then it answers at once.
 - Before the search, even with `0s`, a protected feeder is taken out of its stage, and an unprotected one that has no stage is put in one.

@@ -35,13 +35,14 @@ estate    second
 
 It exits with 2 for a mistake in an option or a file, and with 3 if the output is lost.
 
-The search is simulated annealing, by moving one feeder or swapping two. It may miss the very best plan, and since timing matters, two runs with one seed may differ.
+The search is simulated annealing, by moving one feeder or swapping two. It may miss the very best plan, and since timing matters, two runs with one seed may differ. When it stops, each moved feeder is put back if that doesn't raise the worst deviation.
 
 ## What's proved
 The proofs begin at the study that was read, and end at the plan that's turned into text. They don't rule out a crash, except as a move is picked.
 - In every plan that's shared or reported, and after every move of the search, protected feeders are in no stage and every other feeder is in exactly one.
 - A plan's score is the largest absolute difference between shed load and target over all profiles and stages, and it occurs at the plan's worst profile and stage.
 - A plan's changes are exactly the feeders whose stage differs from the current plan.
+- Leaving out any one of the reported plan's moves from a stage to another would raise its deviation. Several of them might still be left out together.
 - An offer replaces the shared best if, and only if, it has a lower deviation than the best that it just read, or an equal one with fewer changes. Nothing else in the search replaces it.
 - The starting assignment keeps the first rule, and changes only the feeders that break it in the current plan. The search is skipped only if no other assignment is allowed.
 - The search is given the study, `--time-limit`, `--tasks` and `--seed` as they were read, and its result is the plan that's reported. Each task's random numbers come from that seed.

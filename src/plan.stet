@@ -62,7 +62,7 @@ spec fn shed_by_first(
   })
 }
 
-spec fn shed_load(study: Study, assignment: [Size?], stage: Int, profile: Int) -> Int {
+pub spec fn shed_load(study: Study, assignment: [Size?], stage: Int, profile: Int) -> Int {
   shed_by_first(study, assignment, stage, profile, assignment.size)
 }
 
@@ -92,11 +92,31 @@ pub spec fn is_within(study: Study, assignment: [Size?], limit: Int) -> Bool {
   }
 }
 
+// The feeder has moved from one stage to another, and could go back alone within the limit.
+pub spec fn can_undo(study: Study, assignment: [Size?], at: Int, limit: Int) -> Bool {
+  not study.feeders[at].is_protected
+    and study.feeders[at].current_stage is some(home)
+    and assignment[at] != home
+    and is_within(study, assignment.with_item_at(at, home), limit)
+}
+
 // The plan would have a higher deviation without any one of its moves from a stage to another.
 pub spec fn Plan.needs_every_move(self) -> Bool {
-  every at, feeder in @study.feeders {
-    if not feeder.is_protected and feeder.current_stage is some(home) and @assignment[at] != home {
-      not is_within(@study.value, @assignment.with_item_at(at, home), @worst.deviation)
+  every at in 0..@assignment.size {
+    not can_undo(@study.value, @assignment, at, @worst.deviation)
+  }
+}
+
+// Moving a feeder takes its demand from one stage and gives it to another, and changes no other
+// load.
+pub proof fn shed_load_after_move(study: Study, assignment: [Size?], at: Int, to: Size) {
+  require assignment.size == study.feeders.size, 0 <= at < assignment.size
+  claim every stage in 0..study.stages.size {
+    every profile in 0..study.profiles.size {
+      shed_load(study, assignment.with_item_at(at, to), stage, profile)
+        == shed_load(study, assignment, stage, profile)
+          - (if assignment[at] == stage { Int(study.feeders[at].demand[profile]) } else { 0 })
+          + (if to == stage { Int(study.feeders[at].demand[profile]) } else { 0 })
     }
   }
 }
@@ -121,7 +141,7 @@ pub fn shed_loads(study: Study, assignment: [Size?], stage: Size) -> List<Int> {
   loads
 }
 
-fn add_demand(edit loads: [Int], demand: [Kilowatts]) {
+pub fn add_demand(edit loads: [Int], demand: [Kilowatts]) {
   require loads.size == demand.size
   claim every profile in 0..loads.size { loads[profile] == (old loads)[profile] + demand[profile] }
 

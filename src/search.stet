@@ -6,6 +6,7 @@ import ./attempt { Attempt }
 import ./best { Best, Holder, offer }
 import ./plan { Plan }
 import ./study { Study }
+import ./trim { trim }
 
 // Far more tasks than this would take longer than a short time limit just to start and stop.
 pub type TaskCount = Int where 1 <= it <= 10_000
@@ -31,10 +32,11 @@ pub fn find_plan(study: Frozen<Study>, settings: Settings) -> Plan {
   // The harm: one useful move doesn't bring useless ones along with it.
   claim result.needs_every_move()
 
-  // No offer beats the result. There's one holder for all offers, and it's read after the last.
+  // No offer beats the result. There's one holder for all offers, which is read after the last, and
+  // the result is its plan with the useless moves undone.
   claim if study.has_choices() {
     any Holder.finish(holder) returned plan {
-      plan == result and every score in holder.offered { not score.beats(result.score()) }
+      result == trim(plan) and every score in holder.offered { not score.beats(result.score()) }
     }
   }
 
@@ -54,7 +56,7 @@ pub fn find_plan(study: Frozen<Study>, settings: Settings) -> Plan {
 
   with Best = Holder(start) {
     run_tasks(settings, (edit rng) => explore(start, edit rng))
-    Best.finish(start)
+    trim(Best.finish(start))
   }
 }
 

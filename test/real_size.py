@@ -189,6 +189,11 @@ checked_deviation(study, output)
 moved_spares = spares.intersection(output.split("\n\n")[1].split())
 assert not moved_spares, f"{len(moved_spares)} of {len(spares)} feeders with no demand would move"
 
+# Undoing those moves comes after the time limit, so it has to be quick.
+before, after = deviations_before_and_after(study, 1, 16)
+print(f"10000 feeders, one stage far off: {before} to {after} kW")
+assert after < before
+
 if Path("/proc/self/task").exists():
     save_study(seasonal_study(200, 300, 6))
     assert count_busy_threads(core_count=3, task_count=16) == 3

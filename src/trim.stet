@@ -1,0 +1,123 @@
+// Takes the moves that gain nothing out of a plan. The search makes many of those in stages that
+// aren't the worst, and may not have undone them by the time that it stops.
+import random
+import ./plan { Plan, add_demand, can_undo, is_within, shed_load, shed_load_after_move, shed_loads }
+import ./study { Assignment, Kilowatts, Study }
+
+// Puts feeders back in their current stages, until none can go back without a higher deviation.
+pub fn trim(plan: Plan) -> Plan {
+  claim result.study == plan.study and result.needs_every_move()
+  claim result.worst.deviation <= plan.worst.deviation
+  claim result.changed_feeders.size <= plan.changed_feeders.size
+  claim only_undoes(plan.study.value, plan.assignment, result.assignment)
+
+  // One feeder's return often makes room for one that goes the other way. If they were tried in the
+  // file's order, which may be by stage, each pass might undo just a few.
+  var order = copy plan.changed_feeders, rng = random.new(0)
+  rng.shuffle(edit order)
+
+  var draft = Draft(plan)
+  while draft.undo_some(order) {
+    invariant draft.study == plan.study and draft.limit == plan.worst.deviation
+    invariant only_undoes(plan.study.value, plan.assignment, draft.assignment)
+  }
+
+  trimmed = Plan(plan.study, draft.assignment)
+  proof undoing_adds_no_change(
+    plan.study.value, plan.assignment, trimmed.assignment, plan.assignment.size,
+  )
+  trimmed
+}
+
+spec fn only_undoes(study: Study, before: [Size?], after: [Size?]) -> Bool {
+  every at, feeder in study.feeders { after[at] == before[at] or after[at] == feeder.current_stage }
+}
+
+proof fn undoing_adds_no_change(study: Study, before: [Size?], after: [Size?], count: Int) {
+  require before.size == study.feeders.size, after.size == before.size, 0 <= count <= before.size
+  require only_undoes(study, before, after)
+  claim range_list(0, count).filter(at => after[at] != study.feeders[at].current_stage).size
+    <= range_list(0, count).filter(at => before[at] != study.feeders[at].current_stage).size
+}
+
+// An assignment that stays within a deviation, with each stage's load in each profile.
+type Draft { study: Frozen<Study>, assignment: Assignment, loads: List<List<Int>>, limit: Int }
+  claim @study.allows(@assignment) and is_within(@study.value, @assignment, @limit)
+  claim @loads.size == @study.stages.size
+  claim every stage, loads in @loads {
+    loads.size == @study.profiles.size and every profile, load in loads {
+      load == shed_load(@study.value, @assignment, stage, profile)
+    }
+  }
+
+fn Draft.new(plan: Plan) -> Draft {
+  claim result.study == plan.study and result.assignment == plan.assignment
+  claim result.limit == plan.worst.deviation
+
+  study = plan.study
+  loads =
+    List.filled_by(study.stages.size, stage => shed_loads(study.value, plan.assignment, stage))
+  Draft { study, assignment: plan.assignment, loads, limit: plan.worst.deviation }
+}
+
+// Tries once to put each of the feeders back, and returns whether any went.
+fn Draft.undo_some(edit self, feeders: [Int]) -> Bool {
+  proved require every at in feeders { 0 <= at < @assignment.size }
+  claim @study == old @study and @limit == old @limit
+  claim only_undoes(@study.value, old @assignment, @assignment)
+  claim result or every at in feeders { not can_undo(@study.value, @assignment, at, @limit) }
+
+  var has_undone = false
+  for done, at in feeders {
+    invariant @study == old @study and @limit == old @limit
+    invariant only_undoes(@study.value, old @assignment, @assignment)
+    invariant has_undone
+      or every each in feeders[..done] { not can_undo(@study.value, @assignment, each, @limit) }
+
+    if @try_undo(at) { has_undone = true }
+  }
+
+  has_undone
+}
+
+// Puts the feeder back in its current stage if it has left that and there's room, and returns
+// whether it did.
+fn Draft.try_undo(edit self, at: Int) -> Bool {
+  proved require 0 <= at < @assignment.size
+  claim @study == old @study and @limit == old @limit
+  claim result == can_undo(@study.value, old @assignment, at, @limit)
+  claim @assignment
+    == if result {
+      (old @assignment).with_item_at(at, @study.feeders[at].current_stage)
+    } else {
+      old @assignment
+    }
+
+  feeder = @study.feeders[at]
+  from = @assignment[at] else return false
+  home = feeder.current_stage else return false
+  if from == home { return false }
+
+  proof shed_load_after_move(@study.value, @assignment, at, home)
+  if not fits(@loads[from], -1, feeder.demand, @study.stages[from].target, @limit) { return false }
+  if not fits(@loads[home], 1, feeder.demand, @study.stages[home].target, @limit) { return false }
+
+  remove_demand(edit @loads[from], feeder.demand)
+  add_demand(edit @loads[home], feeder.demand)
+  @assignment[at] = home
+  true
+}
+
+// Returns whether a stage would stay within the limit if it gained (1) or lost (-1) this demand.
+fn fits(loads: [Int], sign: Int, demand: [Kilowatts], target: Kilowatts, limit: Int) -> Bool {
+  require loads.size == demand.size
+
+  every at in 0..loads.size { (loads[at] + sign * demand[at] - target).abs() <= limit }
+}
+
+fn remove_demand(edit loads: [Int], demand: [Kilowatts]) {
+  require loads.size == demand.size
+  claim every profile in 0..loads.size { loads[profile] == (old loads)[profile] - demand[profile] }
+
+  for profile in 0..loads.size { loads[profile] -= demand[profile] }
+}

@@ -1,0 +1,52 @@
+import ./model
+import ./samples { small_study, town }
+import ./study { Feeder, Stage }
+
+test "a useless move is undone, and the useful ones stay" {
+  spare = Feeder { name: "spare", is_protected: false, current_stage: 0, demand: [0, 0] }
+  study = Frozen.of(Study { ..town(), feeders: town().feeders + [spare] })
+  expect trim(Plan(study, [none, 1, 0, 0, 1, 1])).assignment == [none, 1, 0, 0, 1, 0]
+}
+
+// A third stage is 1 kW short, so the other two have room for one feeder more or less.
+test "a long chain of moves is undone quickly, where each makes room for the next" {
+  count = 150_000  // Undoing so many in the file's order would run past the test's time limit.
+  stages = [
+    Stage { name: "east", target: Kilowatts(count) },
+    Stage { name: "west", target: Kilowatts(count) },
+    Stage { name: "empty", target: 1 },
+  ]
+  feeders = List.filled_by(2 * count, at => Feeder {
+    name: "{at}",
+    is_protected: false,
+    current_stage: Size(at / count),
+    demand: [1],
+  })
+
+  study = Frozen.of(Study { profiles: ["noon"], stages, feeders })
+  exchanged = List.filled_by(2 * count, at => some(Size(1 - at / count)))
+  expect trim(Plan(study, exchanged)).changed_feeders.is_empty()
+}
+
+test "any plan of a small study is trimmed to one that's no worse, and needs its moves" (
+  seed: u64,
+) {
+  var rng = random.new(seed)
+  study = Frozen.of(small_study(edit rng))
+  assignments = model.every_assignment(study.value)
+  before = assignments[rng.below(assignments.size)]
+  after = trim(Plan(study, before)).assignment
+  score = model.score(study.value, after)
+  expect score <= model.score(study.value, before)
+
+  for at, feeder in study.feeders {
+    expect after[at] == before[at] or after[at] == feeder.current_stage
+    if feeder.is_protected or feeder.current_stage is none or after[at] == feeder.current_stage {
+      continue
+    }
+
+    var undone = copy after
+    undone[at] = feeder.current_stage
+    expect model.score(study.value, undone) > score
+  }
+}
