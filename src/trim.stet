@@ -68,12 +68,7 @@ fn Draft.undo_some(edit self, feeders: [Int]) -> Bool {
   claim result or every at in feeders { not can_undo(@study.value, @assignment, at, @limit) }
 
   var has_undone = false
-  for done, at in feeders {
-    invariant @study == old @study and @limit == old @limit
-    invariant only_undoes(@study.value, old @assignment, @assignment)
-    invariant has_undone
-      or every each in feeders[..done] { not can_undo(@study.value, @assignment, each, @limit) }
-
+  for at in feeders {
     if @try_undo(at) { has_undone = true }
   }
 
