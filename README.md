@@ -29,7 +29,7 @@ estate    second
 | `--stages` | CSV with the columns `stage` and `target_kw` |
 | `--feeders` | CSV with the columns `feeder`, `stage` (the current one, or blank) and `protected` (`yes` or `no`) |
 | `--demand` | CSV with the column `feeder`, and a column of whole kilowatts for each profile |
-| `--time-limit` | How long to search, 10s by default. `0s` just scores the current plan |
+| `--time-limit` | How long to search, 10s by default. `0s` just scores the current plan, once protected feeders are out of it and all others are in it |
 | `--tasks` | How many tasks search, from 1 to 10,000, and 16 by default |
 | `--seed` | The number that each task's seed is made from, 1 by default |
 
