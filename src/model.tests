@@ -27,6 +27,12 @@ pub fn score(study: Study, assignment: [Size?]) -> (Int, Int) {
   (deviation, changes)
 }
 
+// Returns the first of the best assignments that have at most `cap` changes.
+pub fn best_within(study: Study, assignments: [Assignment], cap: Int) -> Assignment {
+  fitting = assignments.filter(each => score(study, each).1 <= cap)
+  fitting.min_by(each => score(study, each)) else panic("an assignment fits the cap")
+}
+
 pub fn every_assignment(study: Study) -> List<Assignment> {
   var assignments: List<Assignment> = [[]]
   for feeder in study.feeders {
