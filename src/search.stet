@@ -5,6 +5,7 @@ import tasks
 import ./attempt { Attempt }
 import ./best { Best, Holder, offer }
 import ./plan { Plan }
+import ./shortlist { Caps, is_matched }
 import ./study { Study }
 import ./trim { trim }
 
@@ -35,8 +36,9 @@ pub fn find_plan(study: Frozen<Study>, settings: Settings) -> Plan {
   // No offer beats the result. There's one holder for all offers, which is read after the last, and
   // the result is its plan with the useless moves undone.
   claim if study.has_choices() {
-    any Holder.finish(holder) returned plan {
-      result == trim(plan) and every score in holder.offered { not score.beats(result.score()) }
+    any Holder.finish(holder) returned found {
+      result == trim(found.plans[0])
+        and every score in holder.offered { is_matched(score, found.caps, [result]) }
     }
   }
 
@@ -54,9 +56,10 @@ pub fn find_plan(study: Frozen<Study>, settings: Settings) -> Plan {
   start = Plan(study, study.starting_assignment())
   if not study.has_choices() { return start }
 
-  with Best = Holder(start) {
+  caps: Caps = [study.feeders.size]
+  with Best = Holder(caps, start) {
     run_tasks(settings, (edit rng) => explore(start, edit rng))
-    trim(Best.finish(start))
+    trim(Best.finish(caps, start).plans[0])
   }
 }
 
@@ -87,7 +90,7 @@ fn explore(start: Plan, edit rng: random.Rng) {
       attempt.run_round(edit rng, tasks.is_canceled)
 
       // This test only saves scoring a hopeless candidate. `offer` makes the one that counts.
-      if attempt.best_score.beats(Best.score()) { _ = offer(attempt.best_plan()) }
+      if Best.wants(attempt.best_score) { _ = offer(attempt.best_plan()) }
 
       // Yielding comes last, or a crowd of tasks could spend the whole time limit setting up.
       if not tasks.yield_now() { return }
@@ -99,5 +102,5 @@ fn explore(start: Plan, edit rng: random.Rng) {
 
 // Returns the plan for a task's next attempt to begin from.
 fn choose_origin(start: Plan, edit rng: random.Rng) -> Plan {
-  if rng.chance(restart_chance) { copy start } else { Best.plan() }
+  if rng.chance(restart_chance) { copy start } else { Best.plan(0) }
 }

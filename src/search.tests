@@ -96,7 +96,7 @@ test "about three attempts in four begin from the latest shared best, and the re
   study = Frozen.of(town())
   start = Plan(study, [none, 0, 0, 0, 0])
   var rng = random.new(1)
-  with Best = Holder(start) {
+  with Best = Holder([study.feeders.size], start) {
     for best in [Plan(study, [none, 0, 0, 1, 1]), Plan(study, [none, 1, 0, 0, 1])] {
       expect offer(best)
       origins = List.filled_by(1000, _ => choose_origin(start, edit rng))
@@ -128,9 +128,9 @@ test "the tasks finish a plan that was shared when it was one move from perfect"
   start = Plan(study, study.starting_assignment())
   var assignment = List.filled_by(60, at => some(Size(at / 20)))
   assignment[0] = 1  // This feeder is so small that no unrelated plan beats the shared one.
-  with Best = Holder(start) {
+  with Best = Holder([study.feeders.size], start) {
     expect offer(Plan(study, assignment))
     run_tasks(Settings { ..brief, seed: each(1, 2, 3) }, (edit rng) => explore(start, edit rng))
-    expect Best.score().deviation == 0
+    expect Best.plan(0).score().deviation == 0
   }
 }
