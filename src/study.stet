@@ -34,6 +34,25 @@ pub fn Study.allows(self, assignment: [Size?]) -> Bool {
 
 pub fn Study.current_assignment(self) -> Assignment { @feeders.map(feeder => feeder.current_stage) }
 
+// How many feeders this assignment takes out of their current stage, or gives a first one.
+pub spec fn Study.changes_in(self, assignment: [Size?]) -> Int {
+  range_list(0, assignment.size).filter(at => assignment[at] != @feeders[at].current_stage).size
+}
+
+// Returns how many feeders break the rules in the current assignment: the protected ones that are
+// in a stage, and the others that are in none.
+pub fn Study.repair_count(self) -> Size {
+  claim result == @changes_in(@starting_assignment())
+  claim (result == 0) == @allows(@current_assignment())
+
+  // The harm: a cap that's refused for being lower couldn't have been met.
+  claim every other: Assignment {
+    if @allows(other) { result <= @changes_in(other) }
+  }
+
+  @feeders.count(feeder => feeder.is_protected == (feeder.current_stage is not none))
+}
+
 // Returns the current assignment, with just the changes that it takes to make it an allowed one.
 pub fn Study.starting_assignment(self) -> Assignment {
   claim @allows(result)
@@ -60,4 +79,20 @@ pub fn Study.has_choices(self) -> Bool {
   }
 
   @stages.size > 1 and @feeders.any(feeder => not feeder.is_protected)
+}
+
+// Returns whether more than one allowed assignment has at most `cap` changes. If the repairs use
+// them all up, the only choice is of a new feeder's first stage.
+pub fn Study.has_choices_within(self, cap: Size) -> Bool {
+  claim if result { @has_choices() }
+
+  // The harm: a cap's search is never skipped when it has something to find.
+  claim every other: Assignment {
+    if not result and @allows(other) and @changes_in(other) <= cap {
+      other == @starting_assignment()
+    }
+  }
+
+  has_new_feeder = @feeders.any(feeder => not feeder.is_protected and feeder.current_stage is none)
+  @has_choices() and (cap > @repair_count() or has_new_feeder)
 }

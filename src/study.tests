@@ -1,4 +1,6 @@
-import ./samples { town }
+import random
+import ./model
+import ./samples { small_study, town }
 
 test "a protected feeder is in no stage, and every other is in one" {
   expect town().allows([none, 0, 0, 1, 1])
@@ -18,4 +20,16 @@ test "a newly protected feeder leaves its stage, and a new feeder gets one" {
   feeders[1].is_protected = true
   feeders[3].current_stage = none
   expect Study { ..town(), feeders }.starting_assignment() == [none, none, 0, 1, 1]
+}
+
+test "the repairs are the fewest changes, and a cap has choices if two assignments fit it" (
+  seed: u64,
+) {
+  var rng = random.new(seed)
+  study = small_study(edit rng)
+  changes = model.every_assignment(study).map(each => model.score(study, each).1)
+  expect study.repair_count() == changes.min()
+  for cap in study.repair_count()..=study.feeders.size + 1 {
+    expect study.has_choices_within(cap) == (changes.count(count => count <= cap) > 1)
+  }
 }
