@@ -1,5 +1,5 @@
-// One attempt to improve on a plan, by simulated annealing. It takes moves that cost little, and
-// grows stricter about the cost as it cools.
+// One attempt to improve on a plan within a cap on changes, by simulated annealing. It takes moves
+// that cost little, and grows stricter about the cost as it cools.
 import random
 import ./plan { Plan, Score }
 import ./study { Assignment, Study }
@@ -25,6 +25,7 @@ pub type Attempt {
   best_assignment: Assignment,
   pub readonly best_score: Score,
   pub readonly walk: Walk,
+  max_changes: Size,
   aim: Aim,
   change_weight: F64,
   temperature: F64,
@@ -35,7 +36,7 @@ pub type Attempt {
   claim every method { @walk.study == old @walk.study }
 
 // No one setting suits every study, so each attempt draws its own.
-pub fn Attempt.new(start: Plan, rounds: Int, edit rng: random.Rng) -> Attempt {
+pub fn Attempt.new(start: Plan, max_changes: Size, rounds: Int, edit rng: random.Rng) -> Attempt {
   require rounds > 0, start.study.has_choices()
   claim result.walk.study == start.study and result.walk.assignment == start.assignment
 
@@ -45,6 +46,7 @@ pub fn Attempt.new(start: Plan, rounds: Int, edit rng: random.Rng) -> Attempt {
     best_assignment: start.assignment,
     best_score: start.score(),
     walk: Walk(start),
+    max_changes,
     aim: if rng.chance(0.5) { :lower_deviation } else { :fewer_changes },
     change_weight: max_change_weight * rng.float(),
     temperature,
@@ -88,6 +90,7 @@ pub fn Attempt.run_round(edit self, edit rng: random.Rng, is_time_up: fn() -> Bo
 
 fn Attempt.try_move(edit self, edit rng: random.Rng) {
   move = @walk.random_move(edit rng)
+  if @walk.changes() + @walk.added_changes(move) > @max_changes { return }
   if not @walk.can_afford(move, @goal(), @draw_allowance(move, edit rng)) { return }
 
   @walk.apply(move)

@@ -1,13 +1,13 @@
-// Runs many tasks on all cores, which share their best plan until the time is up.
+// Runs many tasks on all cores, which share their best plans until the time is up.
 import cores
 import random
 import tasks
 import ./attempt { Attempt }
 import ./best { Best, Holder, offer }
 import ./plan { Plan }
-import ./shortlist { Caps, is_matched }
+import ./shortlist { Caps, Shortlist, is_matched }
 import ./study { Study }
-import ./trim { trim }
+import ./trim { trim_all }
 
 // Far more tasks than this would take longer than a short time limit just to start and stop.
 pub type TaskCount = Int where 1 <= it <= 10_000
@@ -20,25 +20,37 @@ const restart_chance = 0.25
 
 const min_rounds = 8
 
+// Returns the best plan that's found with any number of changes.
 pub fn find_plan(study: Frozen<Study>, settings: Settings) -> Plan {
+  claim last find_plans(study, caps, settings) returned found
+    and caps == [study.feeders.size]
+    and result == found.plans[0]
+
+  find_plans(study, [study.feeders.size], settings).plans[0]
+}
+
+pub fn find_plans(study: Frozen<Study>, caps: Caps, settings: Settings) -> Shortlist {
+  proved require study.repair_count() <= caps[0]
   claim never uses Best.replace except [offer]
-  claim result.study == study
+  claim result.caps == caps and every plan in result.plans { plan.study == study }
 
   // The harm: a planner whose plan keeps the rules is only asked to change it for a real gain.
   claim if study.allows(study.current_assignment()) {
-    result.assignment == study.current_assignment()
-      or result.worst.deviation < Plan(study, study.current_assignment()).worst.deviation
+    every plan in result.plans {
+      plan.assignment == study.current_assignment()
+        or plan.worst.deviation < Plan(study, study.current_assignment()).worst.deviation
+    }
   }
 
   // The harm: one useful move doesn't bring useless ones along with it.
-  claim result.needs_every_move()
+  claim every plan in result.plans { plan.needs_every_move() }
 
-  // No offer beats the result. There's one holder for all offers, which is read after the last, and
-  // the result is its plan with the useless moves undone.
-  claim if study.has_choices() {
+  // No offer beats the result for a cap that it fits. There's one holder for all offers, which is
+  // read after the last, and the result is its plans with the useless moves undone.
+  claim if study.has_choices_within(caps[caps.size - 1]) {
     any Holder.finish(holder) returned found {
-      result == trim(found.plans[0])
-        and every score in holder.offered { is_matched(score, found.caps, [result]) }
+      result == trim_all(found)
+        and every score in holder.offered { is_matched(score, caps, result.plans) }
     }
   }
 
@@ -46,20 +58,19 @@ pub fn find_plan(study: Frozen<Study>, settings: Settings) -> Plan {
   claim before offer { Holder.finish never called }
 
   // The tasks are those that the settings ask for, and each explores with a stream of their seed.
-  claim if study.has_choices() { run_tasks(settings) called }
-  claim before explore(_, rng) {
+  claim if study.has_choices_within(caps[caps.size - 1]) { run_tasks(settings) called }
+  claim before explore(_, _, rng) {
     any random.stream(seed, number) returned stream {
       seed == settings.seed and 0 <= number < settings.task_count and identical(rng, stream)
     }
   }
 
   start = Plan(study, study.starting_assignment())
-  if not study.has_choices() { return start }
+  if not study.has_choices_within(caps[caps.size - 1]) { return Shortlist(caps, start) }
 
-  caps: Caps = [study.feeders.size]
   with Best = Holder(caps, start) {
-    run_tasks(settings, (edit rng) => explore(start, edit rng))
-    trim(Best.finish(caps, start).plans[0])
+    run_tasks(settings, (edit rng) => explore(start, caps, edit rng))
+    trim_all(Best.finish(caps, start))
   }
 }
 
@@ -77,30 +88,37 @@ fn run_tasks(settings: Settings, work: concurrent fn(edit random.Rng)) {
   }))
 }
 
-// Makes attempts until the time is up. They get longer, so that a short search finishes some and a
-// long one cools slowly.
-fn explore(start: Plan, edit rng: random.Rng) {
-  claim before Attempt.new(from, _, _) { last choose_origin returned origin and from == origin }
+// Makes an attempt for each cap in turn, until the time is up. They get longer, so that a short
+// search finishes some and a long one cools slowly.
+fn explore(start: Plan, caps: Caps, edit rng: random.Rng) {
+  claim before Attempt.new(from, _, _, _) { last choose_origin returned origin and from == origin }
+
+  // Each task has its own order, so that a short search doesn't spend all its time on one cap.
+  var turns = List.filled_by(caps.size, at => Size(at))
+  turns.retain(at => start.study.has_choices_within(caps[at]))
+  rng.shuffle(edit turns)
 
   var max_rounds = 2 * min_rounds
   while not tasks.is_canceled() {
-    from = choose_origin(start, edit rng)
-    var attempt = Attempt(from, rng.between(min_rounds, max_rounds), edit rng)
-    while not attempt.is_over() {
-      attempt.run_round(edit rng, tasks.is_canceled)
+    for at in turns {
+      from = choose_origin(start, at, edit rng)
+      var attempt = Attempt(from, caps[at], rng.between(min_rounds, max_rounds), edit rng)
+      while not attempt.is_over() {
+        attempt.run_round(edit rng, tasks.is_canceled)
 
-      // This test only saves scoring a hopeless candidate. `offer` makes the one that counts.
-      if Best.wants(attempt.best_score) { _ = offer(attempt.best_plan()) }
+        // This test only saves scoring a hopeless candidate. `offer` makes the one that counts.
+        if Best.wants(attempt.best_score) { _ = offer(attempt.best_plan()) }
 
-      // Yielding comes last, or a crowd of tasks could spend the whole time limit setting up.
-      if not tasks.yield_now() { return }
+        // Yielding comes last, or a crowd of tasks could spend the whole time limit setting up.
+        if not tasks.yield_now() { return }
+      }
     }
 
     max_rounds += max_rounds / 4
   }
 }
 
-// Returns the plan for a task's next attempt to begin from.
-fn choose_origin(start: Plan, edit rng: random.Rng) -> Plan {
-  if rng.chance(restart_chance) { copy start } else { Best.plan(0) }
+// Returns the plan to begin from, in an attempt for the cap at this position.
+fn choose_origin(start: Plan, at: Size, edit rng: random.Rng) -> Plan {
+  if rng.chance(restart_chance) { copy start } else { Best.plan(at) }
 }

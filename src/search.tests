@@ -19,6 +19,39 @@ test "a small study gets the best of all its assignments" (seed: u64) {
     == assignments.map(each => model.score(study, each)).min()
 }
 
+// Returns some of the caps that make a difference to this study.
+fn random_caps(study: Study, edit rng: random.Rng) -> Caps {
+  var caps = List.filled_by(study.feeders.size + 1, extra => Size(study.repair_count() + extra))
+  rng.shuffle(edit caps)
+  caps.first_items(rng.between(1, 4)).sorted()
+}
+
+test "each cap of a small study gets the best of the assignments that fit it" (seed: u64) {
+  set_time_limit(120s)
+  sim.set_max_delay(0ms)
+  var rng = random.new(seed)
+  study = small_study(edit rng)
+  caps = random_caps(study, edit rng)
+  found = find_plans(Frozen.of(study), caps, brief)
+
+  assignments = model.every_assignment(study)
+  for at, plan in found.plans {
+    expect assignments.has(plan.assignment)
+    expect model.score(study, plan.assignment)
+      == model.score(study, model.best_within(study, assignments, caps[at]))
+  }
+}
+
+test "with no time to search, every cap gets the plan that no cap does" (seed: u64) {
+  sim.set_max_delay(0ms)
+  var rng = random.new(seed)
+  study = Frozen.of(small_study(edit rng))
+  settings = Settings { ..brief, time_limit: 0s }
+  uncapped = find_plan(study, settings)
+  found = find_plans(study, random_caps(study.value, edit rng), settings)
+  expect found.plans.all(plan => plan == uncapped)
+}
+
 test "with no time to search, only the feeders that break the rules change" (seed: u64) {
   sim.set_max_delay(0ms)
   var rng = random.new(seed)
@@ -54,6 +87,26 @@ test "there's no wait if only one assignment is allowed" {
   plan = find_plan(Frozen.of(Study { ..town(), feeders }), Settings { ..brief, time_limit: 1h })
   expect Clock.monotonic() - start < 1s
   expect plan.changed_feeders == [1, 2, 3, 4]
+}
+
+test "the caps share one time limit, and there's no wait if the largest allows only one plan" {
+  sim.set_max_delay(0ms)
+  start = Clock.monotonic()
+  _ = find_plans(Frozen.of(town()), [0], Settings { ..brief, time_limit: 1h })
+  expect Clock.monotonic() - start < 1ms
+
+  restart = Clock.monotonic()
+  _ = find_plans(Frozen.of(town()), [0, 1, 2, 3], Settings { ..brief, time_limit: 2ms })
+  expect Clock.monotonic() - restart == 2ms
+}
+
+test "a cap that the repairs use up still chooses a new feeder's stage" {
+  sim.set_max_delay(0ms)
+  var feeders = town().feeders
+  feeders[4].current_stage = none
+  study = Frozen.of(Study { ..town(), feeders })
+  expect study.starting_assignment() == [none, 0, 0, 1, 0]
+  expect find_plans(study, [1], brief).plans[0].assignment == [none, 0, 0, 1, 1]
 }
 
 // What each task draws first from its generator, and when it starts.
@@ -99,7 +152,7 @@ test "about three attempts in four begin from the latest shared best, and the re
   with Best = Holder([study.feeders.size], start) {
     for best in [Plan(study, [none, 0, 0, 1, 1]), Plan(study, [none, 1, 0, 0, 1])] {
       expect offer(best)
-      origins = List.filled_by(1000, _ => choose_origin(start, edit rng))
+      origins = List.filled_by(1000, _ => choose_origin(start, 0, edit rng))
       expect origins.all(origin => origin == best or origin == start)
       expect 700 <= origins.count(origin => origin == best) <= 800
     }
@@ -128,9 +181,13 @@ test "the tasks finish a plan that was shared when it was one move from perfect"
   start = Plan(study, study.starting_assignment())
   var assignment = List.filled_by(60, at => some(Size(at / 20)))
   assignment[0] = 1  // This feeder is so small that no unrelated plan beats the shared one.
-  with Best = Holder([study.feeders.size], start) {
+  caps: Caps = [study.feeders.size]
+  with Best = Holder(caps, start) {
     expect offer(Plan(study, assignment))
-    run_tasks(Settings { ..brief, seed: each(1, 2, 3) }, (edit rng) => explore(start, edit rng))
+    run_tasks(
+      Settings { ..brief, seed: each(1, 2, 3) },
+      (edit rng) => explore(start, caps, edit rng),
+    )
     expect Best.plan(0).score().deviation == 0
   }
 }

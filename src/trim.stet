@@ -2,7 +2,24 @@
 // aren't the worst, and may not have undone them by the time that it stops.
 import random
 import ./plan { Plan, add_demand, can_undo, is_within, shed_load, shed_load_after_move, shed_loads }
+import ./shortlist { Shortlist }
 import ./study { Assignment, Kilowatts, Study }
+
+// Trims each plan. That can make it fit a smaller cap, or beat the plan of a larger one, so the
+// caps choose again among the trimmed plans.
+pub fn trim_all(found: Shortlist) -> Shortlist {
+  claim result.caps == found.caps
+  claim every plan in result.plans {
+    any untrimmed in found.plans { plan == trim(untrimmed) }
+  }
+
+  claim every at, plan in result.plans { not found.plans[at].score().beats(plan.score()) }
+
+  trimmed = found.plans.map(plan => trim(plan))
+  var shortlist = Shortlist(found.caps, trimmed[0])
+  for plan in trimmed { shortlist.add(plan) }
+  shortlist
+}
 
 // Puts feeders back in their current stages, until none can go back without a higher deviation.
 pub fn trim(plan: Plan) -> Plan {

@@ -8,6 +8,35 @@ test "a useless move is undone, and the useful ones stay" {
   expect trim(Plan(study, [none, 1, 0, 0, 1, 1])).assignment == [none, 1, 0, 0, 1, 0]
 }
 
+test "a plan that fits a smaller cap once it's trimmed counts for that cap" {
+  spare = Feeder { name: "spare", is_protected: false, current_stage: 0, demand: [0, 0] }
+  study = Frozen.of(Study { ..town(), feeders: town().feeders + [spare] })
+  current = Plan(study, [none, 0, 0, 1, 1, 0])
+  var found = Shortlist([1, 2, 3], current)
+  found.add(Plan(study, [none, 1, 0, 0, 1, 1]))
+
+  swapped = Plan(study, [none, 1, 0, 0, 1, 0])
+  expect trim_all(found).plans == [current, swapped, swapped]
+}
+
+test "a plan that beats a larger cap's once it's trimmed counts for that cap" {
+  study = Frozen.of(Study {
+    profiles: ["noon"],
+    stages: [Stage { name: "east", target: 10 }, Stage { name: "west", target: 10 }],
+    feeders: [(0, 10), (1, 4), (1, 6)].map(((stage, kw)) => Feeder {
+      name: "{kw}",
+      is_protected: false,
+      current_stage: Size(stage),
+      demand: [Kilowatts(kw)],
+    }),
+  })
+
+  // The mirror image of the current plan is perfect too, and needs all three of its moves.
+  var found = Shortlist([1, 3], Plan(study, [0, 0, 1]))
+  found.add(Plan(study, [1, 0, 0]))
+  expect trim_all(found).plans.all(plan => plan.assignment == [0, 1, 1])
+}
+
 // A third stage is 1 kW short, so the other two have room for one feeder more or less.
 test "a long chain of moves is undone quickly, where each makes room for the next" {
   count = 150_000  // Undoing so many in the file's order would run past the test's time limit.

@@ -56,8 +56,10 @@ pub fn Walk.new(plan: Plan) -> Walk {
 pub fn Walk.score(self) -> Score {
   var deviation = 0
   for gaps in @gaps { deviation = max(deviation, gaps.deviation) }
-  Score { deviation, changes: @forced_changes + @changed_feeders.size }
+  Score { deviation, changes: @changes() }
 }
+
+pub fn Walk.changes(self) -> Int { @forced_changes + @changed_feeders.size }
 
 // The move takes feeders that are in a stage, so not protected ones, to another of the stages.
 pub spec fn Walk.can_make(self, move: Move) -> Bool {
