@@ -3,6 +3,7 @@ import cli
 import io
 import system
 import ./input
+import ./max_changes { MaxChanges }
 import ./report
 import ./search
 import ./study { Study }
@@ -17,6 +18,7 @@ data Options {
   // CSV with the columns feeder, stage (the current one) and protected (yes or no)
   feeders: cli.File,
   demand: cli.File,  // CSV with the column feeder, and a column of kilowatts for each profile
+  max_changes: MaxChanges?,  // plan for each of these caps on changes, as in 0,10,25
   time_limit: Duration = 10s,  // how long to search
   tasks: search.TaskCount = 16,  // how many tasks search at once
   seed: Int = 1,  // each task's seed is made from this
@@ -51,16 +53,20 @@ fn complain(exit_code: u8, message: Str) -> u8 {
 
 fn main() -> u8 {
   // The search gets the options that were given, and the study that was read.
-  claim before search.find_plan(study, settings) {
+  claim before search.find_plans(study, caps, settings) {
     last cli.read<Options> returned options
       and last load_study(options) returned loaded
       and study.value == loaded
+      and caps == (options.max_changes?.caps else [loaded.feeders.size])
       and settings.time_limit == options.time_limit
       and settings.task_count == options.tasks
       and settings.seed == options.seed
   }
 
   claim before report.describe(plan) { last search.find_plan returned found and plan == found }
+  claim before report.compare(shortlist) {
+    last search.find_plans returned found and shortlist == found
+  }
 
   options = cli.read<Options>("block-search") catch e { return cli.report(e) }
   study = Frozen.of(load_study(options)) catch e {
@@ -70,13 +76,24 @@ fn main() -> u8 {
     }
   }
 
-  plan = search.find_plan(study, search.Settings {
+  settings = search.Settings {
     time_limit: options.time_limit,
     task_count: options.tasks,
     seed: options.seed,
-  })
+  }
 
-  io.write_stdout(report.describe(plan)) catch e {
+  output = if options.max_changes is some(max_changes) {
+    repair_count = study.repair_count()
+    if max_changes.caps[0] < repair_count {
+      return complain(bad_input, "--max-changes must be at least {repair_count}")
+    }
+
+    report.compare(search.find_plans(study, max_changes.caps, settings))
+  } else {
+    report.describe(search.find_plan(study, settings))
+  }
+
+  io.write_stdout(output) catch e {
     return complain(lost_output, "the output is incomplete: {e.unquoted()}")
   }
 
