@@ -8,6 +8,7 @@ import ./plan { Plan }
 import ./shortlist { Caps, Shortlist, is_matched }
 import ./study { Study }
 import ./trim { trim_all }
+import ./walk { Walk }
 
 // Far more tasks than this would take longer than a short time limit just to start and stop.
 pub type TaskCount = Int where 1 <= it <= 10_000
@@ -69,23 +70,45 @@ pub fn find_plans(study: Frozen<Study>, caps: Caps, settings: Settings) -> Short
   if not study.has_choices_within(caps[caps.size - 1]) { return Shortlist(caps, start) }
 
   with Best = Holder(caps, start) {
-    run_tasks(settings, (edit rng) => explore(start, caps, edit rng))
+    run_tasks(settings, (number, edit rng) => {
+      if number == 0 and caps[0] < study.feeders.size {
+        offer_best_swaps(start, caps[caps.size - 1], settings.time_limit / 4)
+      }
+
+      explore(start, caps, edit rng)
+    })
+
     trim_all(Best.finish(caps, start))
   }
 }
 
-// Runs `work` in every task at once, each with its own generator, and cancels them all at the time
-// limit. The tasks are dealt out to the cores in turn.
-fn run_tasks(settings: Settings, work: concurrent fn(edit random.Rng)) {
+// Runs `work` in every task at once, each with its own number and generator, and cancels them all
+// at the time limit. The tasks are dealt out to the cores in turn.
+fn run_tasks(settings: Settings, work: concurrent fn(Int, edit random.Rng)) {
   core_count = min(cores.count(), settings.task_count)
 
   // Being cut short is the only way that the tasks end.
   _ = tasks.within(settings.time_limit, () => cores.each(core_count, core => {
     tasks.each_index((settings.task_count - core).ceil_div(core_count), at => {
-      var rng = random.stream(settings.seed, core + at * core_count)
-      work(edit rng)
+      number = core + at * core_count
+      var rng = random.stream(settings.seed, number)
+      work(number, edit rng)
     })
   }))
+}
+
+// Makes the best swap again and again, and offers each plan on the way. Annealing usually does
+// better, but a small cap can't count on that when many caps share few cores. Trying every swap of
+// a large study would take too long, so this has a time limit of its own.
+fn offer_best_swaps(start: Plan, max_changes: Size, time_limit: Duration) {
+  _ = tasks.within(time_limit, () => {
+    var walk = Walk(start)
+    while walk.changes() <= max_changes {
+      move = walk.best_swap(tasks.is_canceled) else break
+      walk.apply(move)
+      _ = offer(Plan(walk.study, copy walk.assignment))
+    }
+  })
 }
 
 // Makes an attempt for each cap in turn, until the time is up. They get longer, so that a short

@@ -109,6 +109,26 @@ test "a cap that the repairs use up still chooses a new feeder's stage" {
   expect find_plans(study, [1], brief).plans[0].assignment == [none, 0, 0, 1, 1]
 }
 
+test "each plan on the way of the best swaps is offered to the caps that it fits" {
+  sim.set_max_delay(0ms)
+  study = Frozen.of(Study {
+    profiles: ["noon"],
+    stages: [Stage { name: "east", target: 12 }, Stage { name: "west", target: 12 }],
+    feeders: List.filled_by(8, at => Feeder {
+      name: "{at}",
+      is_protected: false,
+      current_stage: Size(at / 4),
+      demand: [if at < 4 { 5 } else { 1 }],
+    }),
+  })
+
+  start = Plan(study, study.starting_assignment())
+  with Best = Holder([1, 2, 4], start) {
+    offer_best_swaps(start, 4, 1s)
+    expect List.filled_by(3, at => Best.plan(at).worst.deviation) == [8, 4, 0]
+  }
+}
+
 // What each task draws first from its generator, and when it starts.
 data Start { first_draw: u64, time: MonotonicTime }
 data StartLog { starts: List<Start> = [] }
@@ -123,7 +143,7 @@ test "as many tasks as were asked for run at once, each with its own stream of t
   settings = Settings { time_limit: 1h, task_count: each(1, 2, 3, 7, 16), seed: each(1, 2, -5) }
   begun = Clock.monotonic()
   starts = with Starts = StartLog {} {
-    run_tasks(settings, (edit rng) => {
+    run_tasks(settings, (_, edit rng) => {
       Starts.add(Start { first_draw: rng.next(), time: Clock.monotonic() })
       _ = tasks.sleep(2h)
     })
@@ -186,7 +206,7 @@ test "the tasks finish a plan that was shared when it was one move from perfect"
     expect offer(Plan(study, assignment))
     run_tasks(
       Settings { ..brief, seed: each(1, 2, 3) },
-      (edit rng) => explore(start, caps, edit rng),
+      (_, edit rng) => explore(start, caps, edit rng),
     )
     expect Best.plan(0).score().deviation == 0
   }

@@ -102,6 +102,64 @@ fn Walk.stage_of(self, feeder: Size) -> Size {
   @assignment[feeder] else panic("a sheddable feeder is in a stage")
 }
 
+// Returns the swap that lowers the worst deviation most, or none if no swap lowers it. If the time
+// is up first, it's the best of those that were tried.
+pub fn Walk.best_swap(self, is_time_up: fn() -> Bool) -> Move? {
+  claim if result is some(move) { @can_make(move) }
+
+  from = @gaps.find_max_by(gaps => gaps.deviation) else panic("a study has a stage")
+  var best: Move? = none, lowest = (@gaps[from].deviation, 0)
+  for to in 0..@gaps.size {
+    if is_time_up() { break }
+    if to == from { continue }
+    (move, deviation) = @best_swap_between(from, to, is_time_up) else continue
+
+    // Where a third stage becomes the worst, swaps tie, and the one that does most for its own
+    // wins.
+    var overall = deviation
+    for stage, gaps in @gaps {
+      if stage != from and stage != to { overall = max(overall, gaps.deviation) }
+    }
+
+    if (overall, deviation) < lowest {
+      best = move
+      lowest = (overall, deviation)
+    }
+  }
+
+  best
+}
+
+// Returns the swap that leaves the worse of two stages closest to its target, with that deviation.
+// It's none unless that's lower than the deviation of `from` is now.
+fn Walk.best_swap_between(self, from: Size, to: Size, is_time_up: fn() -> Bool) -> (Move, Int)? {
+  proved require from < @gaps.size, to < @gaps.size, from != to
+  claim if result is some((move, _)) { @can_make(move) }
+
+  partners = @sheddable_feeders.filter(feeder => @assignment[feeder] == to)
+  var best: Move? = none, lowest = @gaps[from].deviation
+  for feeder in @sheddable_feeders {
+    if @assignment[feeder] != from { continue }
+    if is_time_up() { break }
+
+    going = @study.feeders[feeder].demand[..]
+    for partner in partners {
+      coming = @study.feeders[partner].demand[..]
+      if @gaps[from].least_deviation_after(coming, going) >= lowest { continue }
+      if @gaps[to].least_deviation_after(going, coming) >= lowest { continue }
+
+      deviation =
+        max(@gaps[from].deviation_after(coming, going), @gaps[to].deviation_after(going, coming))
+      if deviation < lowest {
+        best = Move { feeder, from, to, partner }
+        lowest = deviation
+      }
+    }
+  }
+
+  (try best, lowest)
+}
+
 // Returns how many more feeders would be out of their current stage after the move.
 pub fn Walk.added_changes(self, move: Move) -> Int {
   home = @study.feeders[move.feeder].current_stage

@@ -40,3 +40,26 @@ test "a walk predicts and tracks what the model works out from scratch" (seed: u
     expect before.can_afford(move, goal, cost) and not before.can_afford(move, goal, cost - 1)
   }
 }
+
+test "the best swap is as good as any that the model tries, and is none if none helps" (seed: u64) {
+  var rng = random.new(seed)
+  study = small_study(edit rng)
+  var walk = start_of(study)
+  before = walk.score().deviation
+
+  var lowest = before
+  for first, first_stage in walk.assignment {
+    for second, second_stage in walk.assignment {
+      if first_stage is none or second_stage is none { continue }
+      var swapped = copy walk.assignment
+      swapped.swap(first, second)
+      lowest = min(lowest, model.score(study, swapped).0)
+    }
+  }
+
+  expect walk.best_swap(() => true) is none
+  move = walk.best_swap(() => false)
+  expect (move is none) == (lowest == before)
+  if move is some(best) { walk.apply(best) }
+  expect model.score(study, walk.assignment).0 == lowest
+}
