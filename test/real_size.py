@@ -1,11 +1,12 @@
 #!/usr/bin/env python3
 """Runs the built program on studies of a real size, and works out its answers again."""
+import itertools
 import math
 import os
 import random
 import subprocess
 import time
-from dataclasses import dataclass
+from dataclasses import dataclass, replace
 from pathlib import Path
 
 # NOTES.md lets a search run over its time limit by "a fraction of a second".
@@ -69,17 +70,18 @@ def save_study(study):
     save("demand.csv", ["feeder", *profiles], ([name, *row] for name, row in study.demand.items()))
 
 
-def command(seconds, task_count):
+def command(seconds, task_count, caps=()):
     """Returns the command that searches the study that was saved last."""
     return [
         os.environ["PROGRAM"], "--stages", "stages.csv", "--feeders", "feeders.csv",
         "--demand", "demand.csv", "--time-limit", f"{seconds}s", "--tasks", str(task_count),
+        *(["--max-changes", ",".join(map(str, caps))] if caps else []),
     ]
 
 
-def run(seconds, task_count):
+def run(seconds, task_count, caps=()):
     start = time.monotonic()
-    output = subprocess.check_output(command(seconds, task_count), text=True)
+    output = subprocess.check_output(command(seconds, task_count, caps), text=True)
     return output, time.monotonic() - start
 
 
@@ -95,22 +97,58 @@ def count_busy_threads(core_count, task_count):
     return sum(ticks > max(user_times) / 10 for ticks in user_times)
 
 
-def deviations_before_and_after(study, seconds, task_count):
+def outputs_before_and_after(study, seconds, task_count, caps=()):
     save_study(study)
-    before, overhead = run(0, task_count)  # Reading and printing aren't part of the time limit.
+    before, overhead = run(0, task_count, caps)  # Reading and printing are outside the time limit.
     assert overhead < 3, f"it took {overhead} s with no search"
-    after, elapsed = run(seconds, task_count)
+    after, elapsed = run(seconds, task_count, caps)
     assert seconds <= elapsed < overhead + seconds + MAX_OVERRUN_SECONDS, (
         f"a search of {seconds} s took {elapsed} s, where one of 0 s took {overhead} s"
     )
-    return checked_deviation(study, before), checked_deviation(study, after)
+    return before, after
+
+
+def deviations_before_and_after(study, seconds, task_count):
+    outputs = outputs_before_and_after(study, seconds, task_count)
+    return [checked_deviation(study, output) for output in outputs]
+
+
+def split_report(output):
+    """Returns each part of the report as a list of lines, and each line as a list of words."""
+    return [[line.split() for line in part.splitlines()] for part in output.split("\n\n")]
 
 
 def checked_deviation(study, output):
     """Checks every line of the output against the study, and returns the worst deviation."""
-    summary, changes, assignment = (
-        [line.split() for line in part.splitlines()] for part in output.split("\n\n")
+    return checked_plan(study, *split_report(output))
+
+
+def checked_comparison(study, caps, output):
+    """Checks every line of a report on rising caps, and returns each cap's worst deviation."""
+    (standing, floor), overview, *plans, stages = split_report(output)
+    repairs = sum((name in study.protected) == bool(stage) for name, stage in study.current.items())
+    assert " ".join(standing[2:]) == (
+        f"breaks the rules (repairs: {repairs})" if repairs else f"{best_swaps(study, 0)} kW"
     )
+    assert floor == ["Floor:", str(math.ceil(lower_bound(study))), "kW"]
+    assert " ".join(stages[0]) == "FEEDER " + " ".join(f"MAX {cap}" for cap in caps)
+    assert len(overview) - 1 == len(plans) / 2 == len(caps)
+
+    scores = {}
+    for at, cap in enumerate(caps):
+        (heading, *summary), changes = plans[2 * at:2 * at + 2]
+        deviation = checked_plan(study, summary, changes, [[r[0], r[at + 1]] for r in stages])
+        scores[cap] = (deviation, len(changes) - 1)
+        assert heading == ["Max", "changes:", str(cap)]
+        assert overview[at + 1] == [str(cap), str(len(changes) - 1), str(deviation), "kW"]
+
+    for cap, score in scores.items():
+        assert score[1] <= cap and score[0] >= int(floor[1])
+        assert score == min(other for other in scores.values() if other[1] <= cap)
+    return {cap: deviation for cap, (deviation, _) in scores.items()}
+
+
+def checked_plan(study, summary, changes, assignment):
     assert [name for name, _ in assignment[1:]] == list(study.current)
     new = dict(assignment[1:])
     for name, stage in new.items():
@@ -158,6 +196,50 @@ def needless_moves(study, new, deviation):
     ]
 
 
+def repaired(study):
+    """Returns the study with a current plan that keeps the rules."""
+    current = {f: "" if f in study.protected else s or "s0" for f, s in study.current.items()}
+    return replace(study, current=current)
+
+
+def best_swaps(study, count):
+    """Returns the worst deviation after making the best swap `count` times over."""
+    members = {s: [f for f, home in study.current.items() if home == s] for s in study.targets}
+
+    def gaps_of(stage):
+        return [kw - study.targets[stage] for kw in total_demand(study, members[stage])]
+
+    def deviation_after(stage, coming, going):
+        changed = zip(gaps[stage], study.demand[coming], study.demand[going])
+        return max(abs(gap + added - removed) for gap, added, removed in changed)
+
+    while True:
+        gaps = {stage: gaps_of(stage) for stage in members}
+        deviations = {stage: max(map(abs, gaps[stage])) for stage in members}
+        worst = max(members, key=deviations.get)
+        lowest, best = deviations[worst], None
+        if count == 0:
+            return lowest
+
+        # A swap can only help if it helps the worst stage in its worst profile.
+        peak = list(map(abs, gaps[worst])).index(lowest)
+        for other in (stage for stage in members if stage != worst):
+            rest = max([0] + [deviations[s] for s in members if s not in (worst, other)])
+            for a, b in itertools.product(members[worst], members[other]):
+                at_peak = gaps[worst][peak] + study.demand[b][peak] - study.demand[a][peak]
+                if max(rest, abs(at_peak)) < lowest:
+                    result = max(rest, deviation_after(worst, b, a), deviation_after(other, a, b))
+                    if result < lowest:
+                        lowest, best = result, (a, b, other)
+        if not best:
+            return lowest
+
+        a, b, other = best
+        members[worst][members[worst].index(a)] = b
+        members[other][members[other].index(b)] = a
+        count -= 1
+
+
 for feeder_count, profile_count, stage_count, task_count in [
     (200, 300, 6, 1),
     (200, 300, 6, 10_000),
@@ -193,6 +275,25 @@ assert not moved_spares, f"{len(moved_spares)} of {len(spares)} feeders with no 
 before, after = deviations_before_and_after(study, 1, 16)
 print(f"10000 feeders, one stage far off: {before} to {after} kW")
 assert after < before
+
+# Twenty caps share the time limit, and then each of their plans has its useless moves undone.
+caps = [*range(1_000, 4_800, 200), 1_000_000]
+_, output = outputs_before_and_after(study, 1, 16, caps)
+deviations = checked_comparison(study, caps, output)
+print(f"The same with twenty caps: {deviations[caps[0]]} to {deviations[caps[-1]]} kW")
+assert deviations[caps[-1]] < before
+
+# A cap of 20 has to match ten best swaps in 10 s, so this asks more than NOTES.md does.
+for feeder_count, stage_count, task_count, caps in [
+    (300, 6, 16, [0, 10, 20]),
+    (1_500, 12, 16, [20]),
+    (1_500, 4, 1, [20, *range(50, 1_000, 50)]),
+]:
+    study = repaired(seasonal_study(feeder_count, 200, stage_count))
+    _, output = outputs_before_and_after(study, 2, task_count, caps)
+    found, swapped = checked_comparison(study, caps, output)[20], best_swaps(study, 10)
+    print(f"{feeder_count} feeders, 20 changes: {found} kW, and {swapped} kW by ten swaps")
+    assert found <= swapped
 
 if Path("/proc/self/task").exists():
     save_study(seasonal_study(200, 300, 6))
