@@ -1,5 +1,6 @@
 // Takes the moves that gain nothing out of a plan. The search makes many of those in stages that
 // aren't the worst, and may not have undone them by the time that it stops.
+import parallel
 import random
 import ./plan { Plan, add_demand, can_undo, is_within, shed_load, shed_load_after_move, shed_loads }
 import ./shortlist { Shortlist }
@@ -15,7 +16,11 @@ pub fn trim_all(found: Shortlist) -> Shortlist {
 
   claim every at, plan in result.plans { not found.plans[at].score().beats(plan.score()) }
 
-  trimmed = found.plans.map(plan => trim(plan))
+  // This comes after the time limit, so a plan that several caps share is only trimmed once.
+  var distinct_plans = copy found.plans
+  distinct_plans.dedup()
+  trimmed = parallel.map(distinct_plans, plan => trim(plan))
+
   var shortlist = Shortlist(found.caps, trimmed[0])
   for plan in trimmed { shortlist.add(plan) }
   shortlist
