@@ -60,7 +60,7 @@ pub fn find_plans(study: Frozen<Study>, caps: Caps, settings: Settings) -> Short
 
   // The tasks are those that the settings ask for, and each explores with a stream of their seed.
   claim if study.has_choices_within(caps[caps.size - 1]) { run_tasks(settings) called }
-  claim before explore(_, _, rng) {
+  claim before explore(_, _, _, _, rng) {
     any random.stream(seed, number) returned stream {
       seed == settings.seed and 0 <= number < settings.task_count and identical(rng, stream)
     }
@@ -75,7 +75,7 @@ pub fn find_plans(study: Frozen<Study>, caps: Caps, settings: Settings) -> Short
         offer_best_swaps(start, caps[caps.size - 1], settings.time_limit / 4)
       }
 
-      explore(start, caps, edit rng)
+      explore(start, caps, number, settings.task_count, edit rng)
     })
 
     trim_all(Best.finish(caps, start))
@@ -111,33 +111,37 @@ fn offer_best_swaps(start: Plan, max_changes: Size, time_limit: Duration) {
   })
 }
 
-// Makes an attempt for each cap in turn, until the time is up. They get longer, so that a short
-// search finishes some and a long one cools slowly.
-fn explore(start: Plan, caps: Caps, edit rng: random.Rng) {
+// Makes attempts until the time is up. They get longer, so that a short search finishes some and a
+// long one cools slowly.
+fn explore(start: Plan, caps: Caps, number: Int, task_count: TaskCount, edit rng: random.Rng) {
+  var open_caps = List.filled_by(caps.size, at => Size(at))
+  open_caps.retain(at => start.study.has_choices_within(caps[at]))
+
+  // The caps are dealt out to the tasks in turn, so that each gets its share of even a few
+  // attempts.
+  var attempt_count = 0, max_rounds = 2 * min_rounds
+  while not tasks.is_canceled() {
+    at = open_caps[(number + attempt_count * task_count) % open_caps.size]
+    make_attempt(start, at, caps[at], max_rounds, edit rng)
+    attempt_count += 1
+    if attempt_count % open_caps.size == 0 { max_rounds += max_rounds / 4 }
+  }
+}
+
+// Makes one attempt for the cap at this position, and offers what it finds.
+fn make_attempt(start: Plan, at: Size, cap: Size, max_rounds: Int, edit rng: random.Rng) {
   claim before Attempt.new(from, _, _, _) { last choose_origin returned origin and from == origin }
 
-  // Each task has its own order, so that a short search doesn't spend all its time on one cap.
-  var turns = List.filled_by(caps.size, at => Size(at))
-  turns.retain(at => start.study.has_choices_within(caps[at]))
-  rng.shuffle(edit turns)
+  from = choose_origin(start, at, edit rng)
+  var attempt = Attempt(from, cap, rng.between(min_rounds, max_rounds), edit rng)
+  while not attempt.is_over() {
+    attempt.run_round(edit rng, tasks.is_canceled)
 
-  var max_rounds = 2 * min_rounds
-  while not tasks.is_canceled() {
-    for at in turns {
-      from = choose_origin(start, at, edit rng)
-      var attempt = Attempt(from, caps[at], rng.between(min_rounds, max_rounds), edit rng)
-      while not attempt.is_over() {
-        attempt.run_round(edit rng, tasks.is_canceled)
+    // This test only saves scoring a hopeless candidate. `offer` makes the one that counts.
+    if Best.wants(attempt.best_score) { _ = offer(attempt.best_plan()) }
 
-        // This test only saves scoring a hopeless candidate. `offer` makes the one that counts.
-        if Best.wants(attempt.best_score) { _ = offer(attempt.best_plan()) }
-
-        // Yielding comes last, or a crowd of tasks could spend the whole time limit setting up.
-        if not tasks.yield_now() { return }
-      }
-    }
-
-    max_rounds += max_rounds / 4
+    // Yielding comes last, or a crowd of tasks could spend the whole time limit setting up.
+    if not tasks.yield_now() { return }
   }
 }
 
