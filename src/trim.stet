@@ -3,7 +3,7 @@
 import parallel
 import random
 import ./plan { Plan, add_demand, can_undo, is_within, shed_load, shed_load_after_move, shed_loads }
-import ./shortlist { Shortlist }
+import ./shortlist { Shortlist, is_matched }
 import ./study { Assignment, Kilowatts, Study }
 
 // Trims each plan. That can make it fit a smaller cap, or beat the plan of a larger one, so the
@@ -20,9 +20,30 @@ pub fn trim_all(found: Shortlist) -> Shortlist {
   var distinct_plans = copy found.plans
   distinct_plans.dedup()
   trimmed = parallel.map(distinct_plans, plan => trim(plan))
+  prove every plan in distinct_plans { found.plans.has(plan) }
+  prove every plan in found.plans { distinct_plans.has(plan) }
+  prove every plan in trimmed {
+    any untrimmed in found.plans { plan == trim(untrimmed) }
+  }
+
+  prove every untrimmed in found.plans {
+    any plan in trimmed {
+      plan.worst.deviation <= untrimmed.worst.deviation
+        and plan.changed_feeders.size <= untrimmed.changed_feeders.size
+    }
+  }
 
   var shortlist = Shortlist(found.caps, trimmed[0])
-  for plan in trimmed { shortlist.add(plan) }
+  for count, plan in trimmed {
+    invariant shortlist.caps == found.caps and shortlist.plans[0].study == found.plans[0].study
+    invariant every chosen in shortlist.plans { trimmed.has(chosen) }
+    invariant every at in 0..count { is_matched(trimmed[at].score(), found.caps, shortlist.plans) }
+
+    shortlist.add(plan)
+  }
+
+  prove every plan in trimmed { is_matched(plan.score(), found.caps, shortlist.plans) }
+  prove every plan in found.plans { is_matched(plan.score(), found.caps, shortlist.plans) }
   shortlist
 }
 
