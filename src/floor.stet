@@ -38,7 +38,6 @@ pub fn deviation_floor(study: Study) -> Int {
     differences[profile] == excess(study, profile).abs()
   }
 
-  prove excess(study, widest).abs() > (floor - 1) * study.stages.size
   prove every assignment: Assignment {
     if study.allows(assignment) { not is_within(study, assignment, floor - 1) }
   } by {

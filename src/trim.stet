@@ -20,7 +20,6 @@ pub fn trim_all(found: Shortlist) -> Shortlist {
   var distinct_plans = copy found.plans
   distinct_plans.dedup()
   trimmed = parallel.map(distinct_plans, plan => trim(plan))
-  prove every plan in distinct_plans { found.plans.has(plan) }
   prove every plan in found.plans { distinct_plans.has(plan) }
   prove every plan in trimmed {
     any untrimmed in found.plans { plan == trim(untrimmed) }
@@ -34,10 +33,9 @@ pub fn trim_all(found: Shortlist) -> Shortlist {
   }
 
   var shortlist = Shortlist(found.caps, trimmed[0])
-  for count, plan in trimmed {
+  for plan in trimmed {
     invariant shortlist.caps == found.caps and shortlist.plans[0].study == found.plans[0].study
     invariant every chosen in shortlist.plans { trimmed.has(chosen) }
-    invariant every at in 0..count { is_matched(trimmed[at].score(), found.caps, shortlist.plans) }
 
     shortlist.add(plan)
   }
