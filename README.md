@@ -28,7 +28,8 @@ estate    second
 |-|-|
 | `--stages` | CSV with the columns `stage` and `target_kw` |
 | `--feeders` | CSV with the columns `feeder`, `stage` (the current one, or blank) and `protected` (`yes` or `no`) |
-| `--demand` | CSV with the column `feeder`, and a column of whole kilowatts for each profile |
+| `--demand` | CSV with the column `feeder`, and a column of whole kilowatts for each profile. Every column but `feeder` is scored as a profile, so leave out any column of totals |
+| `--max-changes` | One to twenty different caps on the number of changes, each from 0 to 1,000,000, as in `0,10,25`. Each cap gets its own plan |
 | `--time-limit` | How long to search, 10s by default. `0s` just scores the current plan, once protected feeders are out of it and all others are in it |
 | `--tasks` | How many tasks search, from 1 to 10,000, and 16 by default |
 | `--seed` | The number that each task's seed is made from, 1 by default |
@@ -37,28 +38,78 @@ It exits with 2 for a mistake in an option or a file, and with 3 if the output i
 
 The search is simulated annealing, by moving one feeder or swapping two. It may miss the very best plan, and since timing matters, two runs with one seed may differ. When it stops, each moved feeder is put back if that doesn't raise the worst deviation.
 
+## Capping the changes
+Each change is field work. `--max-changes` finds a plan for each cap, all within the one time limit, and shows what a larger cap buys.
+
+    tmp/block-search --stages example/stages.csv --feeders example/feeders.csv \
+      --demand example/demand.csv --time-limit 1s --max-changes 0,2
+
+```
+Current plan:  30 kW
+Floor:         4 kW
+
+MAX  CHANGES  DEVIATION
+0    0        30 kW
+2    2        5 kW
+
+Max changes:      0
+Worst deviation:  30 kW
+Worst profile:    winter
+Worst stage:      first (sheds 130 kW, target 100 kW)
+Changes:          0
+
+No feeder changes stage.
+
+Max changes:      2
+Worst deviation:  5 kW
+Worst profile:    winter
+Worst stage:      first (sheds 105 kW, target 100 kW)
+Changes:          2
+
+FEEDER  FROM    TO
+mill    first   second
+farm    second  first
+
+FEEDER    MAX 0        MAX 2
+hospital  (protected)  (protected)
+mill      first        second
+school    first        first
+farm      second       first
+estate    second       second
+```
+
+No plan can get below the floor, however many changes it has. In each profile, take the difference between the unprotected feeders' total demand and the total of the targets. The floor is the largest of those, divided by the number of stages and rounded up. It may be out of reach, as it is here.
+
+Taking a protected feeder out of its stage, or giving an unprotected one its first stage, is a repair, and counts as a change. If any cap is too low for the repairs, the command says how many there are, prints no plan and exits with 2.
+
+The tasks take the caps in turn, and a plan found for one cap counts for every cap that it fits. One task begins by making the best swap again and again, for at most a quarter of the time limit.
+
 ## What's proved
-The proofs begin at the study that was read, and end at the plan that's turned into text. They don't rule out a crash, except as a move is picked.
+The proofs begin at the study that was read, and end at the plans that are turned into text. They don't rule out a crash, except as a move is picked.
 - In every plan that's shared or reported, and after every move of the search, protected feeders are in no stage and every other feeder is in exactly one.
 - A plan's score is the largest absolute difference between shed load and target over all profiles and stages, and it occurs at the plan's worst profile and stage.
 - A plan's changes are exactly the feeders whose stage differs from the current plan.
-- Leaving out any one of the reported plan's moves from a stage to another would raise its deviation. Several of them might still be left out together.
-- An offer replaces the shared best if, and only if, it has a lower deviation than the best that it just read, or an equal one with fewer changes. Nothing else in the search replaces it.
-- The starting assignment keeps the first rule, and changes only the feeders that break it in the current plan. The search is skipped only if no other assignment is allowed.
-- The search is given the study, `--time-limit`, `--tasks` and `--seed` as they were read, and its result is the plan that's reported. Each task's random numbers come from that seed.
+- Leaving out any one of a reported plan's moves from a stage to another would raise its deviation. Several of them might still be left out together.
+- No plan has more changes than its cap, repairs included. No reported plan is better than the one for a cap that it fits, so a larger cap never has a worse plan.
+- The floor is as defined above, and no allowed plan has a lower deviation.
+- The number of repairs is the fewest changes that an allowed plan can have. It's 0 only if the current plan keeps the first rule.
+- An offer replaces a cap's shared best if, and only if, it fits that cap and has a lower deviation, or an equal one with fewer changes. Nothing else in the search replaces it. Without `--max-changes` there's one cap, which every plan fits.
+- The starting assignment keeps the first rule, and changes only the feeders that break it in the current plan. The search is skipped only if no other allowed assignment fits the largest cap.
+- The search is given the study, `--max-changes`, `--time-limit`, `--tasks` and `--seed` as they were read, and its result is what's reported. Each task's random numbers come from that seed.
 
 ## What's proved, given checks at run time
-- The plan that's reported is a plan of the study that was read.
-- If the current plan keeps the first rule, the reported plan is that plan, or has a strictly lower deviation.
-- The shared best never gets worse, and no plan that was offered beats the one that's reported.
+- Each plan that's reported is a plan of the study that was read.
+- If the current plan keeps the first rule, each reported plan is that plan, or has a strictly lower deviation.
+- No cap's shared best ever gets worse, and no plan that was offered beats the one that's reported for a cap that it fits.
 
-A proof can't follow a value that cores share from one call to the next. So these rest on checks that run on every call: a replacement is of the same study and beats the shared best, an offer that's turned down doesn't beat it, and the result is read from the shared best that this search began with. Each attempt also checks that its study allows more than one assignment. If a check failed, the command would crash and print no plan. That none fails is only tested.
+A proof can't follow a value that cores share from one call to the next. So these rest on checks that run on every call: a replacement is of the same study and beats the shared best of a cap that it fits, an offer that's turned down beats none of those, and the result is read from the shared bests that this search began with. Each attempt also checks that its study allows more than one assignment, and the first plan is checked against the smallest cap. If a check failed, the command would crash and print no plan. That none fails is only tested.
 
 ## What's only tested
 - That no other core gets in between an offer's reading and replacing. Concurrent offers are checked against a sequential model.
 - That there are as many tasks as `--tasks` says, that they run at once and on several cores, and that each has a different seed.
 - That about three attempts in four build on the shared best, and the rest begin from the starting assignment.
 - The running score by which a task judges its moves, and decides what to offer. It's compared with a slow model.
-- Reading the files, and turning the plan into text.
-- Stopping at the time limit. On studies of up to 80,000 feeders, a script allows half a second over, apart from reading and printing.
-- How good the plan is. Small studies are compared with the best of all their assignments. On generated studies of up to 2,000 feeders and 900 profiles, a script works out the whole output again, and expects a deviation within 5% of a lower bound.
+- Reading the files and the caps, and turning the plans into text. That includes putting each figure in its place in the report.
+- That the command answers at once if the largest cap allows only one plan.
+- Stopping at the time limit. On studies of up to 80,000 feeders, a script allows half a second over, apart from reading and printing. With twenty caps, it does so on 10,000 feeders.
+- How good the plan is. Small studies are compared with the best of all their assignments, and each cap's plan with the best that fit it. On generated studies of up to 2,000 feeders and 900 profiles, a script works out the whole output again, and expects a deviation within 5% of a lower bound. On 300 and 1,500 feeders, it expects a cap of 20 to do at least as well in 2 s as making the best swap ten times over.
