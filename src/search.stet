@@ -30,6 +30,7 @@ pub fn find_plan(study: Frozen<Study>, settings: Settings) -> Plan {
   find_plans(study, [study.feeders.size], settings).plans[0]
 }
 
+// Returns the best plan that's found for each cap.
 pub fn find_plans(study: Frozen<Study>, caps: Caps, settings: Settings) -> Shortlist {
   proved require study.repair_count() <= caps[0]
   claim never uses Best.replace except [offer]
@@ -60,7 +61,7 @@ pub fn find_plans(study: Frozen<Study>, caps: Caps, settings: Settings) -> Short
 
   // The tasks are those that the settings ask for, and each explores with a stream of their seed.
   claim if study.has_choices_within(caps[caps.size - 1]) { run_tasks(settings) called }
-  claim before explore(_, _, _, _, rng) {
+  claim before explore(_, _, _, _, _, rng) {
     any random.stream(seed, number) returned stream {
       seed == settings.seed and 0 <= number < settings.task_count and identical(rng, stream)
     }
@@ -69,13 +70,17 @@ pub fn find_plans(study: Frozen<Study>, caps: Caps, settings: Settings) -> Short
   start = Plan(study, study.starting_assignment())
   if not study.has_choices_within(caps[caps.size - 1]) { return Shortlist(caps, start) }
 
+  // This looks at every feeder, so it's too slow for each of a crowd of tasks to do.
+  var open_caps = List.filled_by(caps.size, at => Size(at))
+  open_caps.retain(at => study.has_choices_within(caps[at]))
+
   with Best = Holder(caps, start) {
     run_tasks(settings, (number, edit rng) => {
       if number == 0 and caps[0] < study.feeders.size {
         offer_best_swaps(start, caps[caps.size - 1], settings.time_limit / 4)
       }
 
-      explore(start, caps, number, settings.task_count, edit rng)
+      explore(start, caps, open_caps, number, settings.task_count, edit rng)
     })
 
     trim_all(Best.finish(caps, start))
@@ -112,11 +117,15 @@ fn offer_best_swaps(start: Plan, max_changes: Size, time_limit: Duration) {
 }
 
 // Makes attempts until the time is up. They get longer, so that a short search finishes some and a
-// long one cools slowly.
-fn explore(start: Plan, caps: Caps, number: Int, task_count: TaskCount, edit rng: random.Rng) {
-  var open_caps = List.filled_by(caps.size, at => Size(at))
-  open_caps.retain(at => start.study.has_choices_within(caps[at]))
-
+// long one cools slowly. `open_caps` has the position of each cap that leaves a choice.
+fn explore(
+  start: Plan,
+  caps: Caps,
+  open_caps: [Size],
+  number: Int,
+  task_count: TaskCount,
+  edit rng: random.Rng,
+) {
   // The caps are dealt out to the tasks in turn, so that each gets its share of even a few
   // attempts.
   var attempt_count = 0, max_rounds = 2 * min_rounds

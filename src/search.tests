@@ -206,7 +206,7 @@ test "the tasks finish a plan that was shared when it was one move from perfect"
     expect offer(Plan(study, assignment))
     run_tasks(
       Settings { ..brief, seed: each(1, 2, 3) },
-      (number, edit rng) => explore(start, caps, number, brief.task_count, edit rng),
+      (number, edit rng) => explore(start, caps, [0], number, brief.task_count, edit rng),
     )
     expect Best.plan(0).score().deviation == 0
   }

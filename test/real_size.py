@@ -99,7 +99,7 @@ def count_busy_threads(core_count, task_count):
 
 def outputs_before_and_after(study, seconds, task_count, caps=()):
     save_study(study)
-    before, overhead = run(0, task_count, caps)  # Reading and printing are outside the time limit.
+    before, overhead = run(0, 1, caps)  # Reading and printing are outside the time limit.
     assert overhead < 3, f"it took {overhead} s with no search"
     after, elapsed = run(seconds, task_count, caps)
     assert seconds <= elapsed < overhead + seconds + MAX_OVERRUN_SECONDS, (
@@ -258,6 +258,9 @@ study.current = dict.fromkeys(study.current, "s0")
 before, after = deviations_before_and_after(study, 0.5, 16)
 print(f"80000 feeders in one stage: {before} to {after} kW")
 assert after < before
+
+# Most of a crowd of tasks only begin once the time is up, and then mustn't look at the study.
+outputs_before_and_after(repaired(study), 0.5, 10_000, [10, 20, 50])
 
 # One stage is far from its target, so the search can move feeders among the others at no cost, and
 # is still doing that when the time is up. Moving a feeder that has no demand can't gain anything.
