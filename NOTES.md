@@ -1,7 +1,7 @@
 # Notes
 
 ## Open questions
-None.
+- What should happen to a pinned feeder that needs a repair: a protected one that's in a stage, or an unprotected one that's in none? Any plan would break rule 1 or rule 10. For now the command refuses the feeders file with exit 2 and no plan, and names the line and the feeder. The other choice is to repair the feeder despite its pin, which would need an exception to rule 10.
 
 ## Rules that must always hold
 With `--max-changes`, each cap has its own shared best and its own plan, and rules 1 to 6 hold for each.
@@ -15,17 +15,20 @@ With `--max-changes`, each cap has its own shared best and its own plan, and rul
 7. No plan has more changes than its cap, repairs included.
 8. No plan in the report is better than the one shown for a cap that it fits, so a larger cap never shows a worse plan. However many tasks offer plans at once, each cap's best never gets worse, and a better plan that fits is never lost.
 9. Every figure in the report is true of its plan, and no allowed plan has a deviation below the floor.
+10. No plan that I'm shown changes a pinned feeder, with or without `--max-changes`, and under every cap.
+11. If no feeder is pinned, the `pinned` column makes no difference.
 
 ## Other rules
 - The time limit starts once the files are read. Each core finishes its batch of moves before it stops, and then the useless moves are undone, which together take a fraction of a second. Ctrl-C ends the command with no plan.
 - The tasks on a core take turns, so a short search of a large study may end before all of them have begun. Each one that has begun keeps its own copy of the assignment, so with 80,000 feeders, 10,000 tasks take about another gigabyte of memory each minute.
-- The search uses all of its time, unless only one plan is allowed. Then it answers at once. That's when there's just one stage, or no feeder can be shed, or the repairs use up the largest cap and none of them gives a feeder its first stage.
-- All caps share the one time limit, and a plan found for one counts for every cap that it fits. On 300 to 1,500 feeders, in the default time, a cap of 20 should do at least as well as making the best swap ten times over. Repairs count against the 20, so they leave room for fewer swaps.
+- The search uses all of its time, unless only one plan is allowed. Then it answers at once. That's when there's just one stage, or every feeder is protected or pinned, or the repairs use up the largest cap and none of them gives a feeder its first stage.
+- All caps share the one time limit, and a plan found for one counts for every cap that it fits. On 300 to 1,500 feeders, in the default time, a cap of 20 should do at least as well as making the best swap of unpinned feeders ten times over. Repairs count against the 20, so they leave room for fewer swaps.
 - A cap is written in digits alone, so a sign or a space is refused. `05` is 5.
 - Before the search, even with `0s`, a protected feeder is taken out of its stage, and an unprotected one that has no stage is put in one. Each of those repairs counts as a change. With `0s`, that's every cap's plan.
 - If several outcomes are equally bad, the worst is the first of their stages, and that stage's first profile, in the files' order.
 - Demand is from -2,147,483,648 to 2,147,483,647 kW, and is negative where a feeder exports. A target is from 0 to that maximum. A fraction or a blank is refused, and never rounded or taken as 0.
-- `protected` may be in capitals, but may not be blank.
+- `protected` may be in capitals, but may not be blank. `pinned` may be either.
+- A protected feeder that's in no stage may be pinned, which changes nothing.
 - The feeders and demand files must list the same feeders, protected ones too, once each. There has to be at least one feeder, stage and profile.
-- Names are compared exactly, apart from spaces around them. Rows and columns may be in any order, and other columns in the stages and feeders files are ignored.
+- Names are compared exactly, apart from spaces around them. Rows and columns may be in any order, and other columns in the stages and feeders files are ignored. So a column headed `Pinned` pins nothing.
 - A stage may end up with no feeders.
