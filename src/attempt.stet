@@ -58,7 +58,7 @@ pub fn Attempt.new(start: Plan, max_changes: Size, rounds: Int, edit rng: random
 fn mean_demand(study: Study, profile: Size) -> F64 {
   var total = 0, count = 0
   for feeder in study.feeders {
-    if feeder.is_protected { continue }
+    if not feeder.is_movable() { continue }
     total += Int(feeder.demand[profile]).abs()
     count += 1
   }

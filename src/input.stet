@@ -34,6 +34,7 @@ fn read_stages(text: Str) -> List<Stage> {
 fn read_feeders(text: Str, stages: [Stage]) -> List<Feeder> {
   stage_positions = positions_of(stages.map(stage => stage.name))
   var table = Table.open(:feeders, text), feeders = List<Feeder>()
+  pinned_column = table.find_column("pinned")
   while table.next_row() {
     name = table.unique_name("feeder")
     stage = table.cell(table.column("stage"))
@@ -43,7 +44,21 @@ fn read_feeders(text: Str, stages: [Stage]) -> List<Feeder> {
     }
 
     is_protected = table.yes_or_no(table.column("protected"))
-    feeders.push(Feeder { name, is_protected, current_stage, demand: [] })
+    is_pinned = pinned_column is some(column) and table.yes_no_or_blank(column)
+    feeder = Feeder { name, is_protected, is_pinned, current_stage, demand: [] }
+
+    // No plan could both leave this feeder alone and repair it.
+    if is_pinned and feeder.needs_repair() {
+      conflict = if is_protected {
+        "it's protected and has to leave stage \"{stage}\""
+      } else {
+        "it isn't protected and has to be given a stage"
+      }
+
+      fail table.mistake("feeder \"{name}\" can't be pinned, since {conflict}")
+    }
+
+    feeders.push(feeder)
   }
 
   if feeders.is_empty() {
@@ -100,9 +115,10 @@ fn Table.next_row(edit self) -> Bool {
   @reader.next() catch e { fail syntax_mistake(@source, e) }
 }
 
+fn Table.find_column(self, name: Str) -> Size? { @reader.names.find_where(each => each == name) }
+
 fn Table.column(self, name: Str) -> Size {
-  @reader.names.find_where(each => each == name)
-    else fail @header_mistake("there's no column called \"{name}\"")
+  @find_column(name) else fail @header_mistake("there's no column called \"{name}\"")
 }
 
 fn Table.cell(self, column: Size) -> Str { @reader.row[column].trim() }
@@ -125,6 +141,14 @@ fn Table.yes_or_no(self, column: Size) -> Bool {
     "yes" => true
     "no" => false
     else => fail @cell_mistake(column, "yes or no")
+  }
+}
+
+fn Table.yes_no_or_blank(self, column: Size) -> Bool {
+  match @cell(column).lower_ascii() {
+    "yes" => true
+    "no" | "" => false
+    else => fail @cell_mistake(column, "yes, no or blank")
   }
 }
 

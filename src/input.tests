@@ -33,6 +33,10 @@ test "rows and columns may be in any order, as a spreadsheet saves them" {
 
 fn csv_file(header: Str, rows: [Text]) -> Text { "{header}\n{rows.join("\n")}\n" }
 
+fn yes_or_no(answer: Bool) -> Str {
+  if answer { "yes" } else { "no" }
+}
+
 // Every proof begins from the Study, so none would notice a feeder that got another's row.
 test "a study reads back from its files, whatever the order of the demand's rows" (seed: u64) {
   var rng = random.new(seed)
@@ -42,7 +46,7 @@ test "a study reads back from its files, whatever the order of the demand's rows
   stage_rows = study.stages.map(stage => "{stage.name},{stage.target}")
   feeder_rows = study.feeders.map(feeder => {
     stage = if feeder.current_stage is some(at) { study.stages[at].name[..] } else { "" }
-    "{feeder.name},{stage},{if feeder.is_protected { "yes" } else { "no" }}"
+    "{feeder.name},{stage},{yes_or_no(feeder.is_protected)},{yes_or_no(feeder.is_pinned)}"
   })
 
   var demand_rows =
@@ -51,7 +55,7 @@ test "a study reads back from its files, whatever the order of the demand's rows
 
   expect study == read_study(
     csv_file("stage,target_kw", stage_rows),
-    csv_file("feeder,stage,protected", feeder_rows),
+    csv_file("feeder,stage,protected,pinned", feeder_rows),
     csv_file("feeder,{study.profiles.join(",")}", demand_rows),
   )
 }
@@ -78,4 +82,29 @@ test mistake_after {
   :demand, "55", ""                      => `demand:5: column "winter" should be a whole number of kilowatts, not ""`
   :demand, "55", "2147483647"            => "no mistake"
   :demand, "55", "2147483648"            => `demand:5: column "winter" should be from -2147483648 to 2147483647 kilowatts, not "2147483648"`
+}
+
+// Says how a study's one feeder is read, given its stage, protected and pinned cells.
+fn pin_of(cells: Str) -> Text {
+  feeders = "feeder,stage,protected,pinned\nmill,{cells}\n"
+  study = read_study(stages_csv, feeders, "feeder,noon\nmill,1\n") catch mistake {
+    return mistake.message
+  }
+
+  if study.feeders[0].is_pinned { "pinned" } else { "not pinned" }
+}
+
+test pin_of {
+  "first,no,yes"   => "pinned"
+  "first,no, YES " => "pinned"
+  "first,no,No"    => "not pinned"
+  "first,no,"      => "not pinned"
+  "first,no,  "    => "not pinned"
+  "first,no,y"     => `column "pinned" should be yes, no or blank, not "y"`
+  ",yes,yes"       => "pinned"
+  ",yes,maybe"     => `column "pinned" should be yes, no or blank, not "maybe"`
+  "first,yes,no"   => "not pinned"
+  ",no,"           => "not pinned"
+  "first,yes,yes"  => `feeder "mill" can't be pinned, since it's protected and has to leave stage "first"`
+  ",no,yes"        => `feeder "mill" can't be pinned, since it isn't protected and has to be given a stage`
 }

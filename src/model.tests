@@ -36,7 +36,9 @@ pub fn best_within(study: Study, assignments: [Assignment], cap: Int) -> Assignm
 pub fn every_assignment(study: Study) -> List<Assignment> {
   var assignments: List<Assignment> = [[]]
   for feeder in study.feeders {
-    choices: List<Size?> = if feeder.is_protected {
+    choices: List<Size?> = if feeder.is_pinned {
+      [feeder.current_stage]
+    } else if feeder.is_protected {
       [none]
     } else {
       List.filled_by(study.stages.size, stage => some(Size(stage)))

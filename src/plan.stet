@@ -24,6 +24,12 @@ pub type Plan {
   // The harm, stated without `allows`: no protected feeder is shed, and no other is left out.
   claim @assignment.size == @study.feeders.size
     and every at, feeder in @study.feeders { feeder.is_protected == (@assignment[at] is none) }
+  // Nor is a pinned feeder moved, or listed as a change.
+  claim every at, feeder in @study.feeders {
+    if feeder.is_pinned {
+      @assignment[at] == feeder.current_stage and not @changed_feeders.has(at)
+    }
+  }
   claim every stage in @assignment { (stage else 0) < @study.stages.size }
   claim is_worst(@study.value, @assignment, @worst)
   claim @changed_feeders == range_list(0, @assignment.size)

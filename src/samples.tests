@@ -22,8 +22,14 @@ pub fn town() -> Study {
   }
 }
 
+pub fn town_with_pins(names: [Str]) -> Study {
+  var feeders = town().feeders
+  for edit feeder in feeders { feeder.is_pinned = names.has(feeder.name) }
+  Study { ..town(), feeders }
+}
+
 // Returns a study that's small enough to try every assignment of. Ties are common in it, and its
-// current plan may shed a protected feeder or leave another one out.
+// current plan may shed a protected feeder or leave another one out. About half have no pins.
 pub fn small_study(edit rng: random.Rng) -> Study {
   profiles = List.filled_by(1 + rng.below(3), at => "profile {at}")
   stages = List.filled_by(1 + rng.below(3), at => Stage {
@@ -31,12 +37,17 @@ pub fn small_study(edit rng: random.Rng) -> Study {
     target: Kilowatts(rng.below(20)),
   })
 
-  feeders = List.filled_by(rng.below(7), at => Feeder {
+  var feeders = List.filled_by(rng.below(7), at => Feeder {
     name: "feeder {at}",
     is_protected: rng.chance(0.2),
     current_stage: if rng.chance(0.2) { none } else { Size(rng.below(stages.size)) },
     demand: List.filled_by(profiles.size, _ => Kilowatts(rng.between(-3, 12))),
   })
+
+  pin_chance = if rng.chance(0.4) { 0.0 } else { rng.float() }
+  for edit feeder in feeders {
+    feeder.is_pinned = rng.chance(pin_chance) and not feeder.needs_repair()
+  }
 
   Study { profiles, stages, feeders }
 }

@@ -1,6 +1,6 @@
 import sim
 import ./model
-import ./samples { small_study, town }
+import ./samples { small_study, town, town_with_pins }
 import ./study { Feeder, Kilowatts, Stage }
 
 // The simulated clock hardly moves while tasks compute, so even this is thousands of rounds.
@@ -87,6 +87,14 @@ test "there's no wait if only one assignment is allowed" {
   plan = find_plan(Frozen.of(Study { ..town(), feeders }), Settings { ..brief, time_limit: 1h })
   expect Clock.monotonic() - start < 1s
   expect plan.changed_feeders == [1, 2, 3, 4]
+}
+
+test "there's no wait if every feeder that can be shed is pinned" {
+  study = Frozen.of(town_with_pins(["mill", "school", "farm", "estate"]))
+  start = Clock.monotonic()
+  plan = find_plan(study, Settings { ..brief, time_limit: 1h })
+  expect Clock.monotonic() - start < 1s
+  expect plan.changed_feeders.is_empty()
 }
 
 test "the caps share one time limit, and there's no wait if the largest allows only one plan" {

@@ -8,9 +8,17 @@ pub data Stage { name: Text, target: Kilowatts }
 pub data Feeder {
   name: Text,
   is_protected: Bool,
+  is_pinned: Bool = false,  // It has to stay as the current plan has it.
   current_stage: Size?,
   demand: List<Kilowatts>,  // One for each profile. It's negative where the feeder exports power.
 }
+
+// Returns whether the current plan sheds this feeder though it's protected, or leaves it out though
+// it isn't.
+pub fn Feeder.needs_repair(self) -> Bool { @is_protected == (@current_stage is not none) }
+
+// Returns whether the search may choose this feeder's stage.
+pub fn Feeder.is_movable(self) -> Bool { not @is_protected and not @is_pinned }
 
 // Profiles, stages and feeders are referred to by their positions in these lists.
 pub data Study { profiles: List<Text>, stages: List<Stage>, feeders: List<Feeder> }
@@ -18,16 +26,20 @@ pub data Study { profiles: List<Text>, stages: List<Stage>, feeders: List<Feeder
     and stages.size > 0
     and feeders.all(feeder => feeder.demand.size == profiles.size)
     and feeders.all(feeder => (feeder.current_stage else 0) < stages.size)
+    and feeders.all(feeder => not (feeder.is_pinned and feeder.needs_repair()))
 
 // Each feeder's stage, or none if it's never shed. So no feeder can be in two stages.
 pub type Assignment = List<Size?>
 
-// Returns whether every feeder is in one of the stages, except protected ones, which are in none.
+// Returns whether every feeder is in one of the stages, except protected ones, which are in none,
+// and every pinned feeder is where the current plan has it.
 pub fn Study.allows(self, assignment: [Size?]) -> Bool {
   assignment.size == @feeders.size and every at in 0..assignment.size {
-    match assignment[at] {
-      some(stage) => stage < @stages.size and not @feeders[at].is_protected
-      none => @feeders[at].is_protected
+    feeder = @feeders[at]
+    keeps_pin = not feeder.is_pinned or assignment[at] == feeder.current_stage
+    keeps_pin and match assignment[at] {
+      some(stage) => stage < @stages.size and not feeder.is_protected
+      none => feeder.is_protected
     }
   }
 }
@@ -50,7 +62,7 @@ pub fn Study.repair_count(self) -> Size {
     if @allows(other) { result <= @changes_in(other) }
   }
 
-  @feeders.count(feeder => feeder.is_protected == (feeder.current_stage is not none))
+  @feeders.count(feeder => feeder.needs_repair())
 }
 
 // Returns the current assignment, with just the changes that it takes to make it an allowed one.
@@ -78,7 +90,7 @@ pub fn Study.has_choices(self) -> Bool {
     if not result and @allows(other) { other == @starting_assignment() }
   }
 
-  @stages.size > 1 and @feeders.any(feeder => not feeder.is_protected)
+  @stages.size > 1 and @feeders.any(feeder => feeder.is_movable())
 }
 
 // Returns whether more than one allowed assignment has at most `cap` changes. If the repairs use

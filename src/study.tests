@@ -1,6 +1,6 @@
 import random
 import ./model
-import ./samples { small_study, town }
+import ./samples { small_study, town, town_with_pins }
 
 test "a protected feeder is in no stage, and every other is in one" {
   expect town().allows([none, 0, 0, 1, 1])
@@ -9,6 +9,12 @@ test "a protected feeder is in no stage, and every other is in one" {
   expect not town().allows([none, none, 0, 1, 1])
   expect not town().allows([none, 2, 0, 1, 1])
   expect not town().allows([none, 0, 0, 1])
+}
+
+test "a pinned feeder has to stay where it is, and the others may move" {
+  study = town_with_pins(["hospital", "mill"])
+  expect study.allows([none, 0, 1, 0, 0])
+  expect not study.allows([none, 1, 0, 1, 1])
 }
 
 test "the search starts from the current plan" {

@@ -10,30 +10,30 @@ pub data Move { feeder: Size, from: Size, to: Size, partner: Size? }
 pub type Walk {
   pub readonly assignment: Assignment,
   pub readonly study: Frozen<Study>,
-  sheddable_feeders: List<Size>,
-  changed_feeders: List<Size>,  // Sheddable ones only.
+  movable_feeders: List<Size>,
+  changed_feeders: List<Size>,  // Movable ones only.
   forced_changes: Int,          // The protected feeders that the current plan sheds.
   gaps: List<Gaps>,             // One for each stage.
   no_demand: List<Kilowatts>,   // This stands in for the partner of a move that has none.
 }
   claim @study.allows(@assignment)
   claim @gaps.size == @study.stages.size
-  claim every feeder in @sheddable_feeders { is_sheddable(@study.value, feeder) }
-  claim every feeder in @changed_feeders { is_sheddable(@study.value, feeder) }
-  claim if @study.has_choices() { @sheddable_feeders.size > 0 }
+  claim every feeder in @movable_feeders { is_movable(@study.value, feeder) }
+  claim every feeder in @changed_feeders { is_movable(@study.value, feeder) }
+  claim if @study.has_choices() { @movable_feeders.size > 0 }
 
-spec fn is_sheddable(study: Study, feeder: Int) -> Bool {
-  0 <= feeder < study.feeders.size and not study.feeders[feeder].is_protected
+spec fn is_movable(study: Study, feeder: Int) -> Bool {
+  0 <= feeder < study.feeders.size and study.feeders[feeder].is_movable()
 }
 
 pub fn Walk.new(plan: Plan) -> Walk {
   claim result.study == plan.study and result.assignment == plan.assignment
 
   study = plan.study
-  var sheddable_feeders = List<Size>(), changed_feeders = List<Size>()
+  var movable_feeders = List<Size>(), changed_feeders = List<Size>()
   for at, feeder in study.feeders {
-    if feeder.is_protected { continue }
-    sheddable_feeders.push(at)
+    if not feeder.is_movable() { continue }
+    movable_feeders.push(at)
     if plan.assignment[at] != feeder.current_stage { changed_feeders.push(at) }
   }
 
@@ -45,7 +45,7 @@ pub fn Walk.new(plan: Plan) -> Walk {
   Walk {
     assignment: plan.assignment,
     study,
-    sheddable_feeders,
+    movable_feeders,
     forced_changes: plan.changed_feeders.size - changed_feeders.size,
     changed_feeders,
     gaps,
@@ -61,14 +61,14 @@ pub fn Walk.score(self) -> Score {
 
 pub fn Walk.changes(self) -> Int { @forced_changes + @changed_feeders.size }
 
-// The move takes feeders that are in a stage, so not protected ones, to another of the stages.
+// The move takes feeders that are neither protected nor pinned to another of the stages.
 pub spec fn Walk.can_make(self, move: Move) -> Bool {
   move.to < @study.stages.size
     and move.to != move.from
-    and move.feeder < @assignment.size
+    and is_movable(@study.value, move.feeder)
     and @assignment[move.feeder] == move.from
     and if move.partner is some(partner) {
-      partner < @assignment.size and @assignment[partner] == move.to
+      is_movable(@study.value, partner) and @assignment[partner] == move.to
     }
 }
 
@@ -94,12 +94,12 @@ fn Walk.random_feeder(self, edit rng: random.Rng) -> Size {
   if @changed_feeders.size > 0 and rng.below(2) == 0 {
     @changed_feeders[rng.below(@changed_feeders.size)]
   } else {
-    @sheddable_feeders[rng.below(@sheddable_feeders.size)]
+    @movable_feeders[rng.below(@movable_feeders.size)]
   }
 }
 
 fn Walk.stage_of(self, feeder: Size) -> Size {
-  @assignment[feeder] else panic("a sheddable feeder is in a stage")
+  @assignment[feeder] else panic("a movable feeder is in a stage")
 }
 
 // Returns the swap that lowers the worst deviation most, or none if no swap lowers it. If the time
@@ -136,9 +136,9 @@ fn Walk.best_swap_between(self, from: Size, to: Size, is_time_up: fn() -> Bool) 
   proved require from < @gaps.size, to < @gaps.size, from != to
   claim if result is some((move, _)) { @can_make(move) }
 
-  partners = @sheddable_feeders.filter(feeder => @assignment[feeder] == to)
+  partners = @movable_feeders.filter(feeder => @assignment[feeder] == to)
   var best: Move? = none, lowest = @gaps[from].deviation
-  for feeder in @sheddable_feeders {
+  for feeder in @movable_feeders {
     if @assignment[feeder] != from { continue }
     if is_time_up() { break }
 
@@ -213,7 +213,7 @@ pub fn Walk.apply(edit self, move: Move) {
 }
 
 fn Walk.reassign(edit self, feeder: Size, to: Size) {
-  proved require feeder < @assignment.size and @assignment[feeder] is not none
+  proved require is_movable(@study.value, feeder)
   proved require to < @study.stages.size
 
   home = @study.feeders[feeder].current_stage

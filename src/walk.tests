@@ -51,6 +51,7 @@ test "the best swap is as good as any that the model tries, and is none if none 
   for first, first_stage in walk.assignment {
     for second, second_stage in walk.assignment {
       if first_stage is none or second_stage is none { continue }
+      if study.feeders[first].is_pinned or study.feeders[second].is_pinned { continue }
       var swapped = copy walk.assignment
       swapped.swap(first, second)
       lowest = min(lowest, model.score(study, swapped).0)
