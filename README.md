@@ -27,7 +27,7 @@ estate    second
 | Option | |
 |-|-|
 | `--stages` | CSV with the columns `stage` and `target_kw` |
-| `--feeders` | CSV with the columns `feeder`, `stage` (the current one, or blank) and `protected` (`yes` or `no`) |
+| `--feeders` | CSV with the columns `feeder`, `stage` (the current one, or blank), `protected` (`yes` or `no`) and optionally `pinned` (`yes`, `no` or blank) |
 | `--demand` | CSV with the column `feeder`, and a column of whole kilowatts for each profile. Every column but `feeder` is scored as a profile, so leave out any column of totals |
 | `--max-changes` | One to twenty different caps on the number of changes, each from 0 to 1,000,000, as in `0,10,25`. Each cap gets its own plan |
 | `--time-limit` | How long to search, 10s by default. `0s` just scores the current plan, once protected feeders are out of it and all others are in it |
@@ -37,6 +37,20 @@ estate    second
 It exits with 2 for a mistake in an option or a file, and with 3 if the output is lost.
 
 The search is simulated annealing, by moving one feeder or swapping two. It may miss the very best plan, and since timing matters, two runs with one seed may differ. When it stops, each moved feeder is put back if that doesn't raise the worst deviation.
+
+## Pinning a feeder
+To have a feeder left alone, add a column `pinned` to the feeders file, and write `yes` in its row. `no` or a blank doesn't pin it. Capitals, and spaces around the word, make no difference, and anything else is refused. Without the column, no feeder is pinned.
+
+```
+feeder,stage,protected,pinned
+hospital,,yes,
+mill,first,no,yes
+school,first,no,no
+```
+
+A pinned feeder stays as the current plan has it, with or without `--max-changes`, and its demand still counts. The search changes only the other feeders, and answers at once if that leaves just one plan. The report doesn't mark pinned feeders, and the floor takes no account of pins.
+
+A protected feeder that's in a stage has to leave it, and an unprotected one that's in none has to get one. If such a feeder is pinned, the command names it and its line, prints no plan and exits with 2.
 
 ## Capping the changes
 Each change is field work. `--max-changes` finds a plan for each cap, all within the one time limit, and shows what a larger cap buys.

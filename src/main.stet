@@ -15,7 +15,8 @@ const lost_output: u8 = 3
 // profile.
 data Options {
   stages: cli.File,  // CSV with the columns stage and target_kw
-  // CSV with the columns feeder, stage (the current one) and protected (yes or no)
+  // CSV with the columns feeder, stage (the current one), protected (yes or no) and optionally
+  // pinned (yes to leave the feeder as it is, or else no or blank)
   feeders: cli.File,
   demand: cli.File,  // CSV with the column feeder, and a column of kilowatts for each profile
   max_changes: MaxChanges?,  // plan for each of these caps on changes, as in 0,10,25

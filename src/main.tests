@@ -716,3 +716,9 @@ test "a pin that blocks a repair is refused, with or without a cap" with scenari
     }
   })
 }
+
+test "the help describes the pinned column" with scenarios {
+  with_town(() => {
+    expect run_command("--help").stdout.contains("pinned (yes to leave the feeder as it is")
+  })
+}
