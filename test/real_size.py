@@ -19,6 +19,7 @@ class Study:
     current: dict  # A stage or "", by feeder.
     protected: set
     demand: dict  # Kilowatts in each profile, by feeder.
+    pinned: frozenset = frozenset()
 
 
 def seasonal_study(feeder_count, profile_count, stage_count):
@@ -60,11 +61,15 @@ def save(path, header, rows):
             print(*row, sep=",", file=file)
 
 
+def yes_or_no(answer):
+    return "yes" if answer else "no"
+
+
 def save_study(study):
     profiles = [f"p{n}" for n in range(len(study.demand["f0"]))]
     save("stages.csv", ["stage", "target_kw"], study.targets.items())
-    save("feeders.csv", ["feeder", "stage", "protected"], (
-        [name, stage, "yes" if name in study.protected else "no"]
+    save("feeders.csv", ["feeder", "stage", "protected", "pinned"], (
+        [name, stage, yes_or_no(name in study.protected), yes_or_no(name in study.pinned)]
         for name, stage in study.current.items()
     ))
     save("demand.csv", ["feeder", *profiles], ([name, *row] for name, row in study.demand.items()))
@@ -153,6 +158,8 @@ def checked_plan(study, summary, changes, assignment):
     new = dict(assignment[1:])
     for name, stage in new.items():
         assert stage in (["(protected)"] if name in study.protected else study.targets), name
+    for name in study.pinned:
+        assert new[name] == (study.current[name] or "(protected)"), name
 
     expected_changes = [
         [name, stage or "(none)", new[name]]
@@ -202,8 +209,14 @@ def repaired(study):
     return replace(study, current=current)
 
 
+def with_pins(study, share):
+    """Returns the repaired study, with this share of its feeders pinned."""
+    pinned = random.Random(2).sample(list(study.current), round(share * len(study.current)))
+    return replace(repaired(study), pinned=frozenset(pinned))
+
+
 def best_swaps(study, count):
-    """Returns the worst deviation after making the best swap `count` times over."""
+    """Returns the worst deviation after making the best unpinned swap `count` times over."""
     members = {s: [f for f, home in study.current.items() if home == s] for s in study.targets}
 
     def gaps_of(stage):
@@ -226,6 +239,8 @@ def best_swaps(study, count):
         for other in (stage for stage in members if stage != worst):
             rest = max([0] + [deviations[s] for s in members if s not in (worst, other)])
             for a, b in itertools.product(members[worst], members[other]):
+                if a in study.pinned or b in study.pinned:
+                    continue
                 at_peak = gaps[worst][peak] + study.demand[b][peak] - study.demand[a][peak]
                 if max(rest, abs(at_peak)) < lowest:
                     result = max(rest, deviation_after(worst, b, a), deviation_after(other, a, b))
@@ -297,6 +312,19 @@ for feeder_count, stage_count, task_count, caps in [
     found, swapped = checked_comparison(study, caps, output)[20], best_swaps(study, 10)
     print(f"{feeder_count} feeders, 20 changes: {found} kW, and {swapped} kW by ten swaps")
     assert found <= swapped
+
+# With half of the feeders pinned, the rest still have room to get close to the bound.
+study, caps = with_pins(seasonal_study(1_500, 200, 12), 0.5), [0, 20, 1_000_000]
+_, output = outputs_before_and_after(study, 2, 16, caps)
+deviations, swapped = checked_comparison(study, caps, output), best_swaps(study, 10)
+print(f"1500 feeders, half pinned: {deviations}, and {swapped} kW by ten swaps")
+assert deviations[20] <= swapped and deviations[caps[-1]] <= 1.05 * lower_bound(study)
+
+# The search has to find the few feeders that it may move.
+study = with_pins(seasonal_study(80_000, 20, 12), 0.999)
+before, after = deviations_before_and_after(study, 0.5, 16)
+print(f"80000 feeders, all but 80 pinned: {before} to {after} kW")
+assert after < before
 
 if Path("/proc/self/task").exists():
     save_study(seasonal_study(200, 300, 6))
