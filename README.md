@@ -100,9 +100,9 @@ The tasks take the caps in turn, and a plan found for one cap counts for every c
 
 ## What's proved
 The proofs begin at the study that was read, and end at the plans that are turned into text. They don't rule out a crash, except as a move is picked.
-- In every plan that's shared or reported, and after every move of the search, protected feeders are in no stage and every other feeder is in exactly one.
+- In every plan that's shared or reported, and after every move of the search, protected feeders are in no stage and every other feeder is in exactly one. Each pinned feeder is where the current plan has it. An assignment that keeps these rules is called allowed.
 - A plan's score is the largest absolute difference between shed load and target over all profiles and stages, and it occurs at the plan's worst profile and stage.
-- A plan's changes are exactly the feeders whose stage differs from the current plan.
+- A plan's changes are exactly the feeders whose stage differs from the current plan, so a pinned feeder is never among them.
 - Leaving out any one of a reported plan's moves from a stage to another would raise its deviation. Several of them might still be left out together.
 - No plan has more changes than its cap, repairs included. No reported plan is better than the one for a cap that it fits, so a larger cap never has a worse plan.
 - The floor is as defined above, and no allowed plan has a lower deviation.
@@ -123,7 +123,8 @@ A proof can't follow a value that cores share from one call to the next. So thes
 - That there are as many tasks as `--tasks` says, that they run at once and on several cores, and that each has a different seed.
 - That about three attempts in four build on the shared best, and the rest begin from the starting assignment.
 - The running score by which a task judges its moves, and decides what to offer. It's compared with a slow model.
-- Reading the files and the caps, and turning the plans into text. That includes putting each figure in its place in the report.
-- That the command answers at once if the largest cap allows only one plan.
+- Reading the files and the caps, and turning the plans into text. That includes which feeders are pinned, refusing a pin that blocks a repair, and putting each figure in its place in the report.
+- That the command answers at once if the pins or the largest cap allow only one plan.
+- That a `pinned` column that pins nothing makes no difference.
 - Stopping at the time limit. On studies of up to 80,000 feeders, a script allows half a second over, apart from reading and printing. With twenty caps, it does so on 10,000 feeders.
-- How good the plan is. Small studies are compared with the best of all their assignments, and each cap's plan with the best that fit it. On generated studies of up to 2,000 feeders and 900 profiles, a script works out the whole output again, and expects a deviation within 5% of a lower bound. On 300 and 1,500 feeders, it expects a cap of 20 to do at least as well in 2 s as making the best swap ten times over.
+- How good the plan is. Small studies are compared with the best of all their assignments, and each cap's plan with the best that fit it. On generated studies of up to 2,000 feeders and 900 profiles, a script works out the whole output again, and expects a deviation within 5% of a lower bound. On 300 and 1,500 feeders, it expects a cap of 20 to do at least as well in 2 s as making the best swap ten times over. It also checks both on 1,500 feeders with half of them pinned, where the swaps leave those alone.
