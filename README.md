@@ -99,31 +99,35 @@ Taking a protected feeder out of its stage, or giving an unprotected one its fir
 The tasks take the caps in turn, and a plan found for one cap counts for every cap that it fits. One task begins by making the best swap again and again, for at most a quarter of the time limit.
 
 ## What's proved
-The proofs begin at the study that was read, and end at the plans that are turned into text. They don't rule out a crash, except as a move is picked.
-- In every plan that's shared or reported, and after every move of the search, protected feeders are in no stage and every other feeder is in exactly one. Each pinned feeder is where the current plan has it. An assignment that keeps these rules is called allowed.
-- A plan's score is the largest absolute difference between shed load and target over all profiles and stages, and it occurs at the plan's worst profile and stage.
+A plan is *allowed* if protected feeders are in no stage, every other feeder is in exactly one, and each pinned feeder is where the current plan has it.
+
+The proofs begin after the files are read, and end before the report is written. They don't rule out a crash, or show that the search finds a good plan.
+- Every plan that's shared or reported is allowed, and so is every step of the search.
+- A plan's deviation is the largest absolute difference between shed load and target over all profiles and stages, and it occurs at the plan's worst profile and stage.
 - A plan's changes are exactly the feeders whose stage differs from the current plan, so a pinned feeder is never among them.
 - Leaving out any one of a reported plan's moves from a stage to another would raise its deviation. Several of them might still be left out together.
-- No plan has more changes than its cap, repairs included. No reported plan is better than the one for a cap that it fits, so a larger cap never has a worse plan.
+- No plan has more changes than its cap, repairs included. Each cap's plan is at least as good as every other plan in the report that fits that cap, so a larger cap never has a worse plan.
 - The floor is as defined above, and no allowed plan has a lower deviation.
-- The number of repairs is the fewest changes that an allowed plan can have. It's 0 only if the current plan keeps the first rule.
-- An offer replaces a cap's shared best if, and only if, it fits that cap and has a lower deviation, or an equal one with fewer changes. Nothing else in the search replaces it. Without `--max-changes` there's one cap, which every plan fits.
-- The starting assignment keeps the first rule, and changes only the feeders that break it in the current plan. The search is skipped only if no other allowed assignment fits the largest cap.
-- The search is given the study, `--max-changes`, `--time-limit`, `--tasks` and `--seed` as they were read, and its result is what's reported. Each task's random numbers come from that seed.
+- The number of repairs is the fewest changes that an allowed plan can have. It's 0 only if the current plan is allowed.
+- The search begins from the current plan, with the repairs and no other change. It's skipped only if no other allowed plan fits the largest cap.
+- The search is given the stages, feeders, demand and options as they were read, and the report is given its result. Each task is given random numbers made from `--seed`.
 
 ## What's proved, given checks at run time
-- Each plan that's reported is a plan of the study that was read.
-- If the current plan keeps the first rule, each reported plan is that plan, or has a strictly lower deviation.
-- No cap's shared best ever gets worse, and no plan that was offered beats the one that's reported for a cap that it fits.
+As it searches, a task offers its plans to the others, and each cap keeps one as its *shared best*. Without `--max-changes` there's one cap, which every plan fits.
+- An offer replaces a cap's shared best if, and only if, it fits that cap and has a lower deviation, or an equal one with fewer changes. Nothing else in the search replaces it, so it never gets worse.
+- Each cap's reported plan is at least as good as every offer that fits that cap.
+- If the current plan is allowed, each reported plan is that plan, or has a strictly lower deviation.
+- Each reported plan is for the stages, feeders and demand that were read.
 
-A proof can't follow a value that cores share from one call to the next. So these rest on checks that run on every call: a replacement is of the same study and beats the shared best of a cap that it fits, an offer that's turned down beats none of those, and the result is read from the shared bests that this search began with. Each attempt also checks that its study allows more than one assignment, and the first plan is checked against the smallest cap. If a check failed, the command would crash and print no plan. That none fails is only tested.
+The proofs can't follow what other cores do to a shared best. So the command checks, on every offer, that it's right to take it or turn it down, and at the end, that the result belongs to this search. If a check failed, the command would crash and print no plan. That none fails is only tested.
 
 ## What's only tested
-- That no other core gets in between an offer's reading and replacing. Concurrent offers are checked against a sequential model.
+- That comparing an offer with the shared best and replacing it happen as one step. Offers that are made at once must leave what they would one at a time.
 - That there are as many tasks as `--tasks` says, that they run at once and on several cores, and that each has a different seed.
-- That about three attempts in four build on the shared best, and the rest begin from the starting assignment.
+- That about three in four of a task's attempts at a better plan build on the shared best, and the rest begin again from the repaired current plan.
 - The running score by which a task judges its moves, and decides what to offer. It's compared with a slow model.
-- Reading the files and the caps, and turning the plans into text. That includes which feeders are pinned, refusing a pin that blocks a repair, and putting each figure in its place in the report.
+- Reading the files and the caps, and writing the report. That includes which feeders are protected or pinned, refusing a pin that blocks a repair, and putting each name and figure in its place.
+- That a cap with just enough room for the repairs is accepted.
 - That the command answers at once if the pins or the largest cap allow only one plan.
 - That a `pinned` column that pins nothing makes no difference.
 - Stopping at the time limit. On studies of up to 80,000 feeders, a script allows half a second over, apart from reading and printing. With twenty caps, it does so on 10,000 feeders.
