@@ -722,3 +722,36 @@ test "the help describes the pinned column" with scenarios {
     expect run_command("--help").stdout.contains("pinned (yes to leave the feeder as it is")
   })
 }
+
+test "a heading that's nearly pinned is refused, even beside a proper one" with scenarios {
+  with_town(() => {
+    advice = `should be headed "pinned", in small letters and with nothing else`
+    write_file(
+      "feeders.csv",
+      """
+        feeder,stage,protected,Pinned
+        hospital,,yes,
+        mill,first,no,yes
+        school,first,no,
+        farm,second,no,
+        estate,second,no,
+        """,
+    )
+
+    expect run_command(search_town) == refusal("feeders.csv: column \"Pinned\" {advice}")
+
+    write_file(
+      "feeders.csv",
+      """
+        feeder,stage,protected,pinned,pinned\u{a0}
+        hospital,,yes,,
+        mill,first,no,no,yes
+        school,first,no,,
+        farm,second,no,,
+        estate,second,no,,
+        """,
+    )
+
+    expect run_command(search_town) == refusal("feeders.csv: column \"pinned\u{a0}\" {advice}")
+  })
+}
