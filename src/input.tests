@@ -108,3 +108,62 @@ test pin_of {
   "first,yes,yes"  => `feeder "mill" can't be pinned, since it's protected and has to leave stage "first"`
   ",no,yes"        => `feeder "mill" can't be pinned, since it isn't protected and has to be given a stage`
 }
+
+// Says what becomes of a feeder that's marked "yes" under this heading.
+fn pin_under(heading: Str, has_pinned_column: Bool) -> Text {
+  (extra_heading, extra_cell) = if has_pinned_column { ("pinned,", "no,") } else { ("", "") }
+  feeders = "feeder,stage,protected,{extra_heading}\"{heading}\"\nmill,first,no,{extra_cell}yes\n"
+  study = read_study(stages_csv, feeders, "feeder,noon\nmill,1\n") catch mistake {
+    is_named = mistake.source == :feeders and mistake.message.contains("\"{heading.trim()}\"")
+    return if is_named { "refused" } else { mistake.message }
+  }
+
+  if study.feeders[0].is_pinned { "pinned" } else { "ignored" }
+}
+
+// What a spreadsheet or a typist may leave in a heading. None of these is a letter.
+const strays = [
+  " ",
+  "\t",
+  "\n",
+  "?",
+  "_",
+  "-",
+  "(",
+  ",",
+  "2",
+  "\u{a0}",
+  "\u{200b}",
+  "\u{feff}",
+  "\u{2713}",
+]
+
+// Returns the word in random capitals, with strays before, among and after its letters.
+fn garbled(word: Str, edit rng: random.Rng) -> Text {
+  capital_chance = if rng.chance(0.5) { 0.0 } else { rng.float() }
+  var pieces = word.char_list().map(letter => {
+    if rng.chance(capital_chance) { "{letter}".upper_ascii() } else { "{letter}" }
+  })
+
+  for _ in 0..rng.below(4) {
+    pieces.insert(rng.below(pieces.size + 1), strays[rng.below(strays.size)])
+  }
+
+  pieces.join("")
+}
+
+test "a heading whose letters spell just pinned is never ignored" (seed: u64) {
+  var rng = random.new(seed)
+  heading = garbled("pinned", edit rng)
+  if heading.trim() == "pinned" {
+    expect pin_under(heading, false) == "pinned"
+  } else {
+    expect pin_under(heading, each(false, true)) == "refused"
+  }
+}
+
+test "a heading with other letters is ignored" (seed: u64) {
+  var rng = random.new(seed)
+  word = each("", "pin", "pined", "pinnedby", "unpinned", "pinnedé", "pinned区")
+  expect pin_under(garbled(word, edit rng), each(false, true)) == "ignored"
+}
