@@ -17,6 +17,7 @@ With `--max-changes`, each cap has its own shared best and its own plan, and rul
 9. Every figure in the report is true of its plan, and no allowed plan has a deviation below the floor.
 10. No plan that I'm shown changes a pinned feeder, with or without `--max-changes`, and under every cap.
 11. If no feeder is pinned, the `pinned` column makes no difference.
+12. A heading whose letters spell just `pinned` is never ignored.
 
 ## Other rules
 - The time limit starts once the files are read. Each core finishes its batch of moves before it stops, and then the useless moves are undone, which together take a fraction of a second. Ctrl-C ends the command with no plan.
@@ -30,5 +31,6 @@ With `--max-changes`, each cap has its own shared best and its own plan, and rul
 - `protected` may be in capitals, but may not be blank. `pinned` may be either.
 - A protected feeder that's in no stage may be pinned, which changes nothing.
 - The feeders and demand files must list the same feeders, protected ones too, once each. There has to be at least one feeder, stage and profile.
-- Names are compared exactly, apart from spaces around them. Rows and columns may be in any order, and other columns in the stages and feeders files are ignored. So a column headed `Pinned` pins nothing.
+- Names are compared exactly, apart from spaces around them. Rows and columns may be in any order, and other columns in the stages and feeders files are ignored.
+- Tabs and line breaks around a name or a heading count as ordinary spaces, and a no-break space doesn't. A letter of any alphabet counts as a letter, so a column headed `pinnedé` is ignored.
 - A stage may end up with no feeders.

@@ -48,6 +48,8 @@ mill,first,no,yes
 school,first,no,no
 ```
 
+The heading has to be `pinned`, apart from ordinary spaces around it. Any other heading whose letters spell just that word, such as `Pinned` or `pinned?`, is refused with exit 2, even beside a proper one. Headings such as `pin` and `pinned_by` are ignored, and pin nothing.
+
 A pinned feeder stays as the current plan has it, with or without `--max-changes`, and its demand still counts. The search changes only the other feeders, and answers at once if that leaves just one plan. The report doesn't mark pinned feeders, and the floor takes no account of pins.
 
 A protected feeder that's in a stage has to leave it, and an unprotected one that's in none has to get one. If such a feeder is pinned, the command names it and its line, prints no plan and exits with 2.

@@ -1,5 +1,6 @@
 // Reads a study from the text of the planner's three CSV files.
 import csv
+import unicode
 import ./study { Feeder, Kilowatts, Stage, Study }
 
 pub type Source = stages | feeders | demand
@@ -34,7 +35,7 @@ fn read_stages(text: Str) -> List<Stage> {
 fn read_feeders(text: Str, stages: [Stage]) -> List<Feeder> {
   stage_positions = positions_of(stages.map(stage => stage.name))
   var table = Table.open(:feeders, text), feeders = List<Feeder>()
-  pinned_column = table.find_column("pinned")
+  pinned_column = table.optional_column("pinned")
   while table.next_row() {
     name = table.unique_name("feeder")
     stage = table.cell(table.column("stage"))
@@ -119,6 +120,28 @@ fn Table.find_column(self, name: Str) -> Size? { @reader.names.find_where(each =
 
 fn Table.column(self, name: Str) -> Size {
   @find_column(name) else fail @header_mistake("there's no column called \"{name}\"")
+}
+
+// Other columns are ignored, so one whose heading is nearly right would be lost without a word.
+fn Table.optional_column(self, name: Str) -> Size? {
+  for heading in @reader.names {
+    if heading != name and lowercase_letters(heading) == name {
+      fail @header_mistake(
+        "column \"{heading}\" should be headed \"{name}\", in small letters and with nothing else"
+      )
+    }
+  }
+
+  @find_column(name)
+}
+
+fn lowercase_letters(text: Str) -> Text {
+  var letters = ""
+  for char in text.chars {
+    if unicode.is_letter(char) { letters.push_char(unicode.lower_char(char)) }
+  }
+
+  letters
 }
 
 fn Table.cell(self, column: Size) -> Str { @reader.row[column].trim() }
