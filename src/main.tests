@@ -755,3 +755,65 @@ test "a heading that's nearly pinned is refused, even beside a proper one" with 
     expect run_command(search_town) == refusal("feeders.csv: column \"pinned\u{a0}\" {advice}")
   })
 }
+
+test "a row of totals isn't taken for a stage" with scenarios {
+  with_town(() => {
+    write_file("stages.csv", "stage,target_kw\nfirst,20\nsecond,10\nTotal,30\n")
+    write_file(
+      "feeders.csv",
+      "feeder,stage,protected\nmill,first,no\nschool,first,no\nfarm,second,no\n",
+    )
+    write_file("demand.csv", "feeder,winter\nmill,10\nschool,10\nfarm,10\n")
+    expect run_command(search_town) == refusal(
+      `stages.csv:4: a stage can't be called "Total", since that looks like a row of totals`
+    )
+  })
+}
+
+test "a stage can't have the report's name for the protected feeders" with scenarios {
+  with_town(() => {
+    write_file("stages.csv", stages_csv.replace("second", "(Protected)"))
+    write_file("feeders.csv", feeders_csv.replace("second", "(Protected)"))
+    expect run_command(search_town) == refusal(
+      `stages.csv:3: a stage can't be called "(Protected)", since the report shows that for a feeder in no stage`
+    )
+  })
+}
+
+test "other names are still stages, and other headings are still ignored" with scenarios {
+  with_town(() => {
+    write_file("stages.csv", "stage,target_kw\nTotal east,100\nSum,200\n")
+    write_file(
+      "feeders.csv",
+      """
+        feeder,stage,protected, pinned ,pinned_by,pin
+        hospital,,yes,,,
+        mill,Total east,no,,,yes
+        school,Total east,no,yes,contract,
+        farm,Sum,no,,,
+        estate,Sum,no,,,
+        """,
+    )
+
+    expect run_command(search_town) == CommandResult {
+      stdout: """
+        Worst deviation:  5 kW
+        Worst profile:    winter
+        Worst stage:      Total east (sheds 105 kW, target 100 kW)
+        Changes:          2
+
+        FEEDER  FROM        TO
+        mill    Total east  Sum
+        farm    Sum         Total east
+
+        FEEDER    STAGE
+        hospital  (protected)
+        mill      Sum
+        school    Total east
+        farm      Total east
+        estate    Sum
+
+        """,
+    }
+  })
+}
