@@ -1,4 +1,6 @@
 import random
+import ./plan { Plan }
+import ./report
 import ./samples { demand_csv, feeders_csv, small_study, stages_csv, town }
 
 // Returns the mistake that's found once `good` is replaced by `bad` in one of the town's files.
@@ -138,13 +140,14 @@ const strays = [
   "\u{2713}",
 ]
 
+fn in_random_capitals(word: Str, edit rng: random.Rng) -> Text {
+  chance = if rng.chance(0.5) { 0.0 } else { rng.float() }
+  word.char_list().map(c => if rng.chance(chance) { "{c}".upper_ascii() } else { "{c}" }).join("")
+}
+
 // Returns the word in random capitals, with strays before, among and after its letters.
 fn garbled(word: Str, edit rng: random.Rng) -> Text {
-  capital_chance = if rng.chance(0.5) { 0.0 } else { rng.float() }
-  var pieces = word.char_list().map(letter => {
-    if rng.chance(capital_chance) { "{letter}".upper_ascii() } else { "{letter}" }
-  })
-
+  var pieces = in_random_capitals(word, edit rng).char_list().map(c => "{c}")
   for _ in 0..rng.below(4) {
     pieces.insert(rng.below(pieces.size + 1), strays[rng.below(strays.size)])
   }
@@ -166,4 +169,44 @@ test "a heading with other letters is ignored" (seed: u64) {
   var rng = random.new(seed)
   word = each("", "pin", "pined", "pinnedby", "unpinned", "pinnedé", "pinned区")
   expect pin_under(garbled(word, edit rng), each(false, true)) == "ignored"
+}
+
+// Returns each word that a report has where a stage would be, and that isn't one. It takes them
+// from a real report, so that it follows any change to those words.
+fn words_for_no_stage() -> List<Text> {
+  var feeders = town().feeders
+  feeders[1].is_protected = true
+  feeders[3].current_stage = none
+  study = Frozen.of(Study { ..town(), feeders })
+
+  var words = List<Text>()
+  for line in report.describe(Plan(study, study.starting_assignment())).lines() {
+    cells = line.words().list()
+    if not feeders.any(feeder => cells.first() == feeder.name) { continue }
+    for cell in cells[1..] {
+      if not study.stages.any(stage => stage.name == cell) { words.push_unique(cell) }
+    }
+  }
+
+  words
+}
+
+expect words_for_no_stage().size == 2
+
+test "no total or word for no stage is read as a stage, in any row or capitals" (seed: u64) {
+  var rng = random.new(seed)
+  for word in words_for_no_stage() + ["total"] {
+    name = in_random_capitals(word, edit rng)
+    at = rng.below(3)
+    var rows: List<Text> = ["first,100", "second,200"]
+    rows.insert(at, "{" ".repeat(rng.below(2))}{name}{" ".repeat(rng.below(2))},300")
+    expect mistake_after(:stages, stages_csv, csv_file("stage,target_kw", rows))
+      .starts_with("stages:{at + 2}: a stage can't be called \"{name}\"")
+  }
+}
+
+test "any other name is a stage" (seed: u64) {
+  var rng = random.new(seed)
+  name = in_random_capitals(each("sum", "total east", "totals", "none", "protected"), edit rng)
+  expect mistake_after(:stages, "first", "{name},300\nfirst") == "no mistake"
 }
