@@ -26,7 +26,7 @@ estate    second
 
 | Option | |
 |-|-|
-| `--stages` | CSV with the columns `stage` and `target_kw` |
+| `--stages` | CSV with the columns `stage` and `target_kw`. Every row is a stage, so leave out any row of totals. The names `Total`, `(protected)` and `(none)` are refused in any capitals, but a row called `Sum` or `Total east` would be given feeders |
 | `--feeders` | CSV with the columns `feeder`, `stage` (the current one, or blank), `protected` (`yes` or `no`) and optionally `pinned` (`yes`, `no` or blank) |
 | `--demand` | CSV with the column `feeder`, and a column of whole kilowatts for each profile. Every column but `feeder` is scored as a profile, so leave out any column of totals |
 | `--max-changes` | One to twenty different caps on the number of changes, each from 0 to 1,000,000, as in `0,10,25`. Each cap gets its own plan |

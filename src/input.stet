@@ -1,7 +1,7 @@
 // Reads a study from the text of the planner's three CSV files.
 import csv
 import unicode
-import ./study { Feeder, Kilowatts, Stage, Study }
+import ./study { Feeder, Kilowatts, Stage, Study, protected_label, unassigned_label }
 
 pub type Source = stages | feeders | demand
 
@@ -19,6 +19,10 @@ fn read_stages(text: Str) -> List<Stage> {
   var table = Table.open(:stages, text), stages = List<Stage>()
   while table.next_row() {
     name = table.unique_name("stage")
+    if why_not_a_stage(name) is some(reason) {
+      fail table.mistake("a stage can't be called \"{name}\", since {reason}")
+    }
+
     target = table.kilowatts(table.column("target_kw"))
     if target < 0 { fail table.mistake("a target can't be negative") }
     stages.push(Stage { name, target })
@@ -29,6 +33,16 @@ fn read_stages(text: Str) -> List<Stage> {
   }
 
   stages
+}
+
+fn why_not_a_stage(name: Str) -> Str? {
+  word = name.lower_ascii()
+  if word == "total" { return "that looks like a row of totals" }
+  if word == protected_label or word == unassigned_label {
+    return "the report shows that for a feeder in no stage"
+  }
+
+  none
 }
 
 // The feeders that this returns have no demand yet.

@@ -3,7 +3,7 @@ import unicode
 import ./floor { deviation_floor }
 import ./plan { Plan }
 import ./shortlist { Shortlist }
-import ./study { Study }
+import ./study { Study, protected_label, unassigned_label }
 
 pub fn describe(plan: Plan) -> Text {
   [summary(plan, none), changes(plan), assignments([plan], ["STAGE"])].join("\n")
@@ -63,7 +63,7 @@ fn changes(plan: Plan) -> Text {
   var rows: List<List<Text>> = [["FEEDER", "FROM", "TO"]]
   for at in plan.changed_feeders {
     feeder = plan.study.feeders[at]
-    from = stage_name(plan.study.value, feeder.current_stage, "(none)")
+    from = stage_name(plan.study.value, feeder.current_stage, unassigned_label)
     rows.push([feeder.name, from, new_stage_name(plan, at)])
   }
 
@@ -84,7 +84,7 @@ fn assignments(plans: [Plan], headings: List<Text>) -> Text {
 
 // In a plan, only protected feeders have no stage.
 fn new_stage_name(plan: Plan, feeder: Int) -> Str {
-  stage_name(plan.study.value, plan.assignment[feeder], "(protected)")
+  stage_name(plan.study.value, plan.assignment[feeder], protected_label)
 }
 
 fn stage_name(study: Study, stage: Size?, if_none: Str) -> Str {

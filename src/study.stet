@@ -5,6 +5,10 @@ pub type Kilowatts = i32
 
 pub data Stage { name: Text, target: Kilowatts }
 
+// What the planner is shown in place of a stage, for a feeder that's in none.
+pub const protected_label = "(protected)"
+pub const unassigned_label = "(none)"
+
 pub data Feeder {
   name: Text,
   is_protected: Bool,
