@@ -817,3 +817,61 @@ test "other names are still stages, and other headings are still ignored" with s
     }
   })
 }
+
+test "no stage both loses a feeder and gains an identical one, unless it's protected"
+    with scenarios {
+  with_town(() => {
+    write_file("stages.csv", "stage,target_kw\nfirst,100\nsecond,150\nthird,270\n")
+    write_file(
+      "feeders.csv",
+      """
+        feeder,stage,protected
+        clinic,third,yes
+        north,first,no
+        mill,first,no
+        south,second,no
+        farm,second,no
+        quarry,third,no
+        newtown,,no
+        """,
+    )
+
+    write_file(
+      "demand.csv",
+      """
+        feeder,summer,winter
+        clinic,40,50
+        north,40,50
+        mill,97,103
+        south,40,50
+        farm,108,102
+        quarry,186,174
+        newtown,40,50
+        """,
+    )
+
+    expect run_command(search_town) == CommandResult {
+      stdout: """
+        Worst deviation:  4 kW
+        Worst profile:    summer
+        Worst stage:      third (sheds 266 kW, target 270 kW)
+        Changes:          3
+
+        FEEDER   FROM    TO
+        clinic   third   (protected)
+        north    first   third
+        newtown  (none)  third
+
+        FEEDER   STAGE
+        clinic   (protected)
+        north    third
+        mill     first
+        south    second
+        farm     second
+        quarry   third
+        newtown  third
+
+        """,
+    }
+  })
+}

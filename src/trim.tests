@@ -79,3 +79,28 @@ test "any plan of a small study is trimmed to one that's no worse, and needs its
     expect model.score(study.value, undone) > score
   }
 }
+
+// Each stage's target is met exactly by one of the feeders, so none of them can go back alone.
+fn identical_feeders(current_stages: [Size?]) -> Frozen<Study> {
+  Frozen.of(Study {
+    profiles: ["noon"],
+    stages: List.filled_by(3, at => Stage { name: "{at}", target: 10 }),
+    feeders: List.filled_by(current_stages.size, at => Feeder {
+      name: "{at}",
+      is_protected: false,
+      current_stage: current_stages[at],
+      demand: [10],
+    }),
+  })
+}
+
+fn trimmed_twins(current_stages: [Size?], found: Assignment) -> Assignment {
+  trim(Plan(identical_feeders(current_stages), found)).assignment
+}
+
+test trimmed_twins {
+  [0, 1, 2], [1, 0, 2]    => [0, 1, 2]  // A pair.
+  [0, 1, 2], [1, 2, 0]    => [0, 1, 2]  // A ring.
+  [0, 0, 1], [0, 1, 2]    => [0, 2, 1]  // A chain, which one move can replace.
+  [none, 0, 1], [0, 1, 2] => [2, 0, 1]  // A chain that begins with a new feeder.
+}
