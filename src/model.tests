@@ -1,5 +1,5 @@
 // SPEC.md's rules, written in a slow and obvious way that calls none of the program's code.
-import ./study { Assignment, Study }
+import ./study { Assignment, Kilowatts, Study }
 
 // Returns each stage's worst deviation.
 pub fn stage_deviations(study: Study, assignment: [Size?]) -> List<Int> {
@@ -25,6 +25,22 @@ pub fn score(study: Study, assignment: [Size?]) -> (Int, Int) {
   }
 
   (deviation, changes)
+}
+
+// Returns whether any stage both loses an unprotected feeder and gains one with the same demand.
+pub fn has_trade(study: Study, assignment: [Size?]) -> Bool {
+  for stage in 0..study.stages.size {
+    var lost = List<List<Kilowatts>>(), gained = List<List<Kilowatts>>()
+    for at, feeder in study.feeders {
+      if feeder.is_protected or assignment[at] == feeder.current_stage { continue }
+      if feeder.current_stage == stage { lost.push(feeder.demand) }
+      if assignment[at] == stage { gained.push(feeder.demand) }
+    }
+
+    if lost.any(demand => gained.has(demand)) { return true }
+  }
+
+  false
 }
 
 // Returns the first of the best assignments that have at most `cap` changes.

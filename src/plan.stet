@@ -113,6 +113,23 @@ pub spec fn Plan.needs_every_move(self) -> Bool {
   }
 }
 
+// A stage loses the first feeder, which isn't protected, and gains the second, which has the same
+// demand in every profile.
+pub spec fn is_trade(study: Study, assignment: [Size?], lost: Int, gained: Int) -> Bool {
+  not study.feeders[lost].is_protected
+    and study.feeders[lost].current_stage is some(stage)
+    and assignment[lost] != stage
+    and study.feeders[gained].current_stage != stage
+    and assignment[gained] == stage
+    and study.feeders[lost].demand == study.feeders[gained].demand
+}
+
+pub spec fn has_no_trades(study: Study, assignment: [Size?]) -> Bool {
+  every lost in 0..assignment.size {
+    every gained in 0..assignment.size { not is_trade(study, assignment, lost, gained) }
+  }
+}
+
 // Moving a feeder takes its demand from one stage and gives it to another, and changes no other
 // load.
 pub proof fn shed_load_after_move(study: Study, assignment: [Size?], at: Int, to: Size) {

@@ -51,3 +51,37 @@ pub fn small_study(edit rng: random.Rng) -> Study {
 
   Study { profiles, stages, feeders }
 }
+
+// Returns a study whose feeders share a few rows of demand, some of which differ in just one
+// profile. Its current plan may need repairs, and some feeders are pinned.
+pub fn study_with_twins(edit rng: random.Rng) -> Study {
+  rows: List<List<Kilowatts>> = [[7, 9], [7, 8], [6, 9], [-2, 3], [0, 0]]
+  row_count = rng.between(1, rows.size)
+  stages = List.filled_by(rng.between(2, 6), at => Stage {
+    name: "stage {at}",
+    target: Kilowatts(rng.below(60)),
+  })
+
+  var feeders = List.filled_by(rng.below(40), at => Feeder {
+    name: "feeder {at}",
+    is_protected: rng.chance(0.1),
+    current_stage: if rng.chance(0.1) { none } else { Size(rng.below(stages.size)) },
+    demand: rows[rng.below(row_count)],
+  })
+
+  for edit feeder in feeders {
+    feeder.is_pinned = rng.chance(0.1) and not feeder.needs_repair()
+  }
+
+  Study { profiles: ["summer", "winter"], stages, feeders }
+}
+
+// Returns an allowed assignment, with each feeder that may move in any of the stages.
+pub fn random_assignment(study: Study, edit rng: random.Rng) -> Assignment {
+  var assignment = study.starting_assignment()
+  for at, feeder in study.feeders {
+    if feeder.is_movable() { assignment[at] = Size(rng.below(study.stages.size)) }
+  }
+
+  assignment
+}

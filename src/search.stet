@@ -4,7 +4,7 @@ import random
 import tasks
 import ./attempt { Attempt }
 import ./best { Best, Holder, offer }
-import ./plan { Plan }
+import ./plan { Plan, has_no_trades }
 import ./shortlist { Caps, Shortlist, is_matched }
 import ./study { Study }
 import ./trim { trim_all }
@@ -46,6 +46,9 @@ pub fn find_plans(study: Frozen<Study>, caps: Caps, settings: Settings) -> Short
 
   // The harm: one useful move doesn't bring useless ones along with it.
   claim every plan in result.plans { plan.needs_every_move() }
+
+  // Nor is a planner asked to replace a feeder with one that's just like it.
+  claim every plan in result.plans { has_no_trades(study.value, plan.assignment) }
 
   // No offer beats the result for a cap that it fits. There's one holder for all offers, which is
   // read after the last, and the result is its plans with the useless moves undone.

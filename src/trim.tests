@@ -1,5 +1,5 @@
 import ./model
-import ./samples { small_study, town }
+import ./samples { random_assignment, small_study, study_with_twins, town }
 import ./study { Feeder, Stage }
 
 test "a useless move is undone, and the useful ones stay" {
@@ -103,4 +103,29 @@ test trimmed_twins {
   [0, 1, 2], [1, 2, 0]    => [0, 1, 2]  // A ring.
   [0, 0, 1], [0, 1, 2]    => [0, 2, 1]  // A chain, which one move can replace.
   [none, 0, 1], [0, 1, 2] => [2, 0, 1]  // A chain that begins with a new feeder.
+}
+
+test "no plan is left with a trade of identical feeders, or gets worse" (seed: u64) {
+  var rng = random.new(seed)
+  study = Frozen.of(study_with_twins(edit rng))
+  before = random_assignment(study.value, edit rng)
+  after = trim(Plan(study, before)).assignment
+  expect not model.has_trade(study.value, after)
+  expect model.score(study.value, after) <= model.score(study.value, before)
+}
+
+test "no cap's plan is left with a trade of identical feeders, or gets worse" (seed: u64) {
+  var rng = random.new(seed)
+  study = Frozen.of(study_with_twins(edit rng))
+  caps = List.filled_by(4, _ => Size(rng.between(study.repair_count(), study.feeders.size)))
+  var found = Shortlist(caps.sorted(), Plan(study, study.starting_assignment()))
+  for _ in 0..8 {
+    found.add(Plan(study, random_assignment(study.value, edit rng)))
+  }
+
+  for at, plan in trim_all(found).plans {
+    expect not model.has_trade(study.value, plan.assignment)
+    expect model.score(study.value, plan.assignment)
+      <= model.score(study.value, found.plans[at].assignment)
+  }
 }

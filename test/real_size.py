@@ -29,7 +29,7 @@ def seasonal_study(feeder_count, profile_count, stage_count):
         [1 + 0.3 * math.sin(6.28 * p / profile_count + phase) for p in range(profile_count)]
         for phase in (0, 0.5, 1, 1.5)
     ]
-    study = Study({}, {}, set(), {})
+    study = Study(dict.fromkeys(stages), {}, set(), {})
     for n in range(feeder_count):
         name, size = f"f{n}", rng.lognormvariate(7.5, 0.6)
         study.demand[name] = [round(size * x * rng.uniform(0.9, 1.1)) for x in rng.choice(shapes)]
@@ -39,9 +39,13 @@ def seasonal_study(feeder_count, profile_count, stage_count):
         if n % 20 in (0, 1):  # So some protected feeders are shed now, and some others aren't.
             study.current[name] = ""
 
+    return with_even_targets(study)
+
+
+def with_even_targets(study):
     totals = total_demand(study, study.demand.keys() - study.protected)
-    study.targets = {stage: (max(totals) + min(totals)) // 2 // stage_count for stage in stages}
-    return study
+    target = (max(totals) + min(totals)) // 2 // len(study.targets)
+    return replace(study, targets=dict.fromkeys(study.targets, target))
 
 
 def total_demand(study, feeders):
@@ -183,6 +187,11 @@ def checked_plan(study, summary, changes, assignment):
 
     needless = needless_moves(study, new, deviation)
     assert not needless, f"{len(needless)} of {len(expected_changes)} changes gain nothing"
+
+    moved = [f for f in new if f not in study.protected and new[f] != study.current[f]]
+    lost = {(study.current[f], tuple(study.demand[f])) for f in moved}
+    traded = [f for f in moved if (new[f], tuple(study.demand[f])) in lost]
+    assert not traded, f"{len(traded)} of {len(moved)} moves replace an identical feeder"
     return deviation
 
 
@@ -213,6 +222,13 @@ def with_pins(study, share):
     """Returns the repaired study, with this share of its feeders pinned."""
     pinned = random.Random(2).sample(list(study.current), round(share * len(study.current)))
     return replace(repaired(study), pinned=frozenset(pinned))
+
+
+def with_standard_rows(study, row_count):
+    """Returns the study with each feeder's demand drawn from a few rows, and targets to suit."""
+    rng, rows = random.Random(3), list(study.demand.values())[:row_count]
+    study = replace(study, demand={name: rng.choice(rows) for name in study.demand})
+    return with_even_targets(study)
 
 
 def best_swaps(study, count):
@@ -300,6 +316,15 @@ _, output = outputs_before_and_after(study, 1, 16, caps)
 deviations = checked_comparison(study, caps, output)
 print(f"The same with twenty caps: {deviations[caps[0]]} to {deviations[caps[-1]]} kW")
 assert deviations[caps[-1]] < before
+
+# Where feeders share a few rows of demand, the search makes many of them trade places.
+study = with_standard_rows(seasonal_study(10_000, 200, 12), 20)
+before, after = deviations_before_and_after(study, 1, 16)
+print(f"10000 feeders with 20 rows of demand: {before} to {after} kW")
+assert after < before
+
+_, output = outputs_before_and_after(study, 1, 16, caps)
+checked_comparison(study, caps, output)
 
 # A cap of 20 has to match ten best swaps in 10 s, so this asks more than NOTES.md does.
 for feeder_count, stage_count, task_count, caps in [
