@@ -18,9 +18,10 @@ With `--max-changes`, each cap has its own shared best and its own plan, and rul
 10. No plan that I'm shown changes a pinned feeder, with or without `--max-changes`, and under every cap.
 11. If no feeder is pinned, the `pinned` column makes no difference.
 12. A heading whose letters spell just `pinned` is never ignored.
+13. No plan, under any cap, has a stage both lose an unprotected feeder and gain one with the same demand in every profile, even one that's getting its first stage. Other moves are undone only singly.
 
 ## Other rules
-- The time limit starts once the files are read. Each core finishes its batch of moves before it stops, and then the useless moves are undone, which together take a fraction of a second. Ctrl-C ends the command with no plan.
+- The time limit starts once the files are read. Each core finishes its batch of moves before it stops, and then the trades of identical feeders and the useless moves are undone, which together take a fraction of a second. Ctrl-C ends the command with no plan.
 - The tasks on a core take turns, so a short search of a large study may end before all of them have begun. Each one that has begun keeps its own copy of the assignment, so with 80,000 feeders, 10,000 tasks take about another gigabyte of memory each minute.
 - The search uses all of its time, unless only one plan is allowed. Then it answers at once. That's when there's just one stage, or every feeder is protected or pinned, or the repairs use up the largest cap and none of them gives a feeder its first stage.
 - All caps share the one time limit, and a plan found for one counts for every cap that it fits. On 300 to 1,500 feeders, in the default time, a cap of 20 should do at least as well as making the best swap of unpinned feeders ten times over. Repairs count against the 20, so they leave room for fewer swaps.

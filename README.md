@@ -36,7 +36,7 @@ estate    second
 
 It exits with 2 for a mistake in an option or a file, and with 3 if the output is lost.
 
-The search is simulated annealing, by moving one feeder or swapping two. It may miss the very best plan, and since timing matters, two runs with one seed may differ. When it stops, each moved feeder is put back if that doesn't raise the worst deviation.
+The search is simulated annealing, by moving one feeder or swapping two. It may miss the very best plan, and since timing matters, two runs with one seed may differ. When it stops, any stage that would lose a feeder and gain one with the same demand in every profile keeps its own, and the other takes that one's place. Then each moved feeder is put back if that doesn't raise the worst deviation.
 
 ## Pinning a feeder
 To have a feeder left alone, add a column `pinned` to the feeders file, and write `yes` in its row. `no` or a blank doesn't pin it. Capitals, and spaces around the word, make no difference, and anything else is refused. Without the column, no feeder is pinned.

@@ -86,8 +86,28 @@ pub fn find_plans(study: Frozen<Study>, caps: Caps, settings: Settings) -> Short
       explore(start, caps, open_caps, number, settings.task_count, edit rng)
     })
 
-    trim_all(Best.finish(caps, start))
+    trimmed = trim_all(Best.finish(caps, start))
+
+    // These steps keep the proofs of the claims about each plan short.
+    prove every plan in trimmed.plans { plan.study == study }
+    prove every plan in trimmed.plans { not start.score().beats(plan.score()) }
+    prove every plan in trimmed.plans { is_current_or_a_gain(start, plan) } by {
+      unbeaten_is_current_or_a_gain(start, plan)
+    }
+
+    trimmed
   }
+}
+
+spec fn is_current_or_a_gain(start: Plan, plan: Plan) -> Bool {
+  if start.changed_feeders.size == 0 {
+    plan.assignment == start.assignment or plan.worst.deviation < start.worst.deviation
+  }
+}
+
+proof fn unbeaten_is_current_or_a_gain(start: Plan, plan: Plan) {
+  require plan.study == start.study, not start.score().beats(plan.score())
+  claim is_current_or_a_gain(start, plan)
 }
 
 // Runs `work` in every task at once, each with its own number and generator, and cancels them all

@@ -2,14 +2,17 @@
 // aren't the worst, and may not have undone them by the time that it stops.
 import parallel
 import random
-import ./plan { Plan, add_demand, can_undo, is_within, shed_load, shed_load_after_move, shed_loads }
+import ./plan {
+  Plan, add_demand, can_undo, has_no_trades, is_within, shed_load, shed_load_after_move, shed_loads,
+}
 import ./shortlist { Shortlist, is_matched }
 import ./study { Assignment, Kilowatts, Study }
+import ./trades { adds_no_change, without_trades }
 
 // Trims each plan. That can make it fit a smaller cap, or beat the plan of a larger one, so the
 // caps choose again among the trimmed plans.
 pub fn trim_all(found: Shortlist) -> Shortlist {
-  claim result.caps == found.caps
+  claim result.caps == found.caps and result.plans[0].study == found.plans[0].study
   claim every plan in result.plans {
     any untrimmed in found.plans { plan == trim(untrimmed) }
   }
@@ -45,22 +48,25 @@ pub fn trim_all(found: Shortlist) -> Shortlist {
   shortlist
 }
 
-// Puts feeders back in their current stages, until none can go back without a higher deviation.
+// Takes out the trades, and then puts feeders back in their current stages, until none can go back
+// without a higher deviation. Putting a feeder back never makes a new trade.
 pub fn trim(plan: Plan) -> Plan {
   claim result.study == plan.study and result.needs_every_move()
+  claim has_no_trades(plan.study.value, result.assignment)
   claim result.worst.deviation <= plan.worst.deviation
   claim result.changed_feeders.size <= plan.changed_feeders.size
-  claim only_undoes(plan.study.value, plan.assignment, result.assignment)
+  claim only_undoes(plan.study.value, without_trades(plan), result.assignment)
 
   // One feeder's return often makes room for one that goes the other way. If they were tried in the
   // file's order, which may be by stage, each pass might undo just a few.
   var order = copy plan.changed_feeders, rng = random.new(0)
   rng.shuffle(edit order)
 
-  var draft = Draft(plan)
+  untraded = without_trades(plan)
+  var draft = Draft(plan.study, untraded, plan.worst.deviation)
   while draft.undo_some(order) {
     invariant draft.study == plan.study and draft.limit == plan.worst.deviation
-    invariant only_undoes(plan.study.value, plan.assignment, draft.assignment)
+    invariant only_undoes(plan.study.value, untraded, draft.assignment)
   }
 
   trimmed = Plan(plan.study, draft.assignment)
@@ -76,7 +82,7 @@ spec fn only_undoes(study: Study, before: [Size?], after: [Size?]) -> Bool {
 
 proof fn undoing_adds_no_change(study: Study, before: [Size?], after: [Size?], count: Int) {
   require before.size == study.feeders.size, after.size == before.size, 0 <= count <= before.size
-  require only_undoes(study, before, after)
+  require adds_no_change(study, before, after)
   claim range_list(0, count).filter(at => after[at] != study.feeders[at].current_stage).size
     <= range_list(0, count).filter(at => before[at] != study.feeders[at].current_stage).size
 }
@@ -91,14 +97,12 @@ type Draft { study: Frozen<Study>, assignment: Assignment, loads: List<List<Int>
     }
   }
 
-fn Draft.new(plan: Plan) -> Draft {
-  claim result.study == plan.study and result.assignment == plan.assignment
-  claim result.limit == plan.worst.deviation
+fn Draft.new(study: Frozen<Study>, assignment: Assignment, limit: Int) -> Draft {
+  proved require study.allows(assignment) and is_within(study.value, assignment, limit)
+  claim result.study == study and result.assignment == assignment and result.limit == limit
 
-  study = plan.study
-  loads =
-    List.filled_by(study.stages.size, stage => shed_loads(study.value, plan.assignment, stage))
-  Draft { study, assignment: plan.assignment, loads, limit: plan.worst.deviation }
+  loads = List.filled_by(study.stages.size, stage => shed_loads(study.value, assignment, stage))
+  Draft { study, assignment, loads, limit }
 }
 
 // Tries once to put each of the feeders back, and returns whether any went.

@@ -37,23 +37,27 @@ test "a plan that beats a larger cap's once it's trimmed counts for that cap" {
   expect trim_all(found).plans.all(plan => plan.assignment == [0, 1, 1])
 }
 
-// A third stage is 1 kW short, so the other two have room for one feeder more or less.
+// A third stage is one feeder short, so the other two have room for one feeder more or less.
 test "a long chain of moves is undone quickly, where each makes room for the next" {
   count = 150_000  // Undoing so many in the file's order would run past the test's time limit.
+  east_demand = each(1, 2)  // With 1 the moves are trades, and with 2 they're undone singly.
   stages = [
     Stage { name: "east", target: Kilowatts(count) },
     Stage { name: "west", target: Kilowatts(count) },
-    Stage { name: "empty", target: 1 },
+    Stage { name: "empty", target: Kilowatts(east_demand) },
   ]
-  feeders = List.filled_by(2 * count, at => Feeder {
-    name: "{at}",
+  east = Feeder {
+    name: "east",
     is_protected: false,
-    current_stage: Size(at / count),
-    demand: [1],
-  })
+    current_stage: 0,
+    demand: [Kilowatts(east_demand)],
+  }
+
+  west = Feeder { name: "west", is_protected: false, current_stage: 1, demand: [1] }
+  feeders = List.filled(count / east_demand, east) + List.filled(count, west)
 
   study = Frozen.of(Study { profiles: ["noon"], stages, feeders })
-  exchanged = List.filled_by(2 * count, at => some(Size(1 - at / count)))
+  exchanged = feeders.map(feeder => some(Size(Int(feeder.current_stage == 0))))
   expect trim(Plan(study, exchanged)).changed_feeders.is_empty()
 }
 
@@ -69,7 +73,14 @@ test "any plan of a small study is trimmed to one that's no worse, and needs its
   expect score <= model.score(study.value, before)
 
   for at, feeder in study.feeders {
-    expect after[at] == before[at] or after[at] == feeder.current_stage
+    // A feeder goes back, or else takes its own place in the plan or a moved twin's.
+    expect after[at] == feeder.current_stage or any other, twin in study.feeders {
+      twin.demand == feeder.demand
+        and before[other] == after[at]
+        and before[other] != twin.current_stage
+        and before[at] != feeder.current_stage
+    }
+
     if feeder.is_protected or feeder.current_stage is none or after[at] == feeder.current_stage {
       continue
     }
