@@ -16,3 +16,18 @@ for seconds in (1, DEFAULT_SECONDS):
     _, output = outputs_before_and_after(study, seconds, 16, caps)
     deviation = checked_comparison(study, caps, output)[caps[-1]]
     print(f"10000 feeders with 20 rows of demand, twenty caps, {seconds} s: {deviation} kW")
+
+# Each cap has to match the best plan that moves only the five large feeders. Most of these runs
+# have less than the default time, so they ask more than NOTES.md does.
+caps = [1, 2, 3, 4, 5, 20, 1_000_000]
+for seed, (profile_count, seconds, task_count) in enumerate([
+    *itertools.product([1, 200], [1], [1, 16, 10_000]),
+    (8_760, DEFAULT_SECONDS, 16),
+]):
+    study, large = with_large_feeders(seasonal_study(300, profile_count, 4), seed)
+    _, output = outputs_before_and_after(study, seconds, task_count, caps)
+    deviations, rivals = checked_comparison(study, caps, output), scores_of_moving(study, large)
+    print(f"Five large feeders, {profile_count} profiles, {task_count} tasks: {deviations}")
+    for cap, deviation in deviations.items():
+        rival = min(score for score in rivals if score[1] <= cap)[0]
+        assert deviation <= rival, f"cap {cap} got {deviation} kW, where they give {rival} kW"

@@ -85,3 +85,36 @@ pub fn random_assignment(study: Study, edit rng: random.Rng) -> Assignment {
 
   assignment
 }
+
+// Returns a study of up to four stages, with up to five feeders called "large" anywhere among ones
+// that are far smaller. A large one may export, be idle in one profile, or be pinned or protected.
+// The current plan keeps the rules, and the targets suit some other plan.
+pub fn study_with_large_feeders(edit rng: random.Rng) -> Study {
+  stage_count = rng.between(2, 4)
+  large_count = max(rng.below(6), rng.below(6))
+  var feeders = List.filled_by(large_count + rng.below(12), at => {
+    is_large = at < large_count
+    size = if is_large { rng.between(5_000, 20_000) } else { rng.below(20) }
+    kw = if rng.chance(0.15) { -size } else { size }
+    var demand = [Kilowatts(kw), Kilowatts(if rng.chance(0.1) { 0 } else { kw + rng.below(9) })]
+    rng.shuffle(edit demand)
+    is_protected = rng.chance(0.05)
+    Feeder {
+      name: if is_large { "large" } else { "small" },
+      is_protected,
+      is_pinned: rng.chance(0.05),
+      current_stage: if is_protected { none } else { Size(rng.below(stage_count)) },
+      demand: copy demand[..],
+    }
+  })
+
+  rng.shuffle(edit feeders)
+  var loads = List.filled(stage_count, 0)
+  for feeder in feeders {
+    stage = feeder.current_stage else continue
+    loads[if feeder.name == "large" { rng.below(stage_count) } else { stage }] += feeder.demand[0]
+  }
+
+  stages = loads.map(load => Stage { name: "stage", target: Kilowatts(max(load, 0)) })
+  Study { profiles: ["summer", "winter"], stages, feeders }
+}

@@ -1,6 +1,6 @@
 import sim
 import ./model
-import ./samples { small_study, town, town_with_pins }
+import ./samples { small_study, study_with_large_feeders, town, town_with_pins }
 import ./study { Feeder, Kilowatts, Stage }
 
 // The simulated clock hardly moves while tasks compute, so even this is thousands of rounds.
@@ -39,6 +39,29 @@ test "each cap of a small study gets the best of the assignments that fit it" (s
     expect assignments.has(plan.assignment)
     expect model.score(study, plan.assignment)
       == model.score(study, model.best_within(study, assignments, caps[at]))
+  }
+}
+
+test "each cap's plan is as good as the best that fits it and moves only the large feeders" (
+  seed: u64,
+) {
+  set_time_limit(120s)
+  sim.set_max_delay(0ms)
+  var rng = random.new(seed)
+  study = study_with_large_feeders(edit rng)
+  caps = if rng.chance(0.3) { [study.feeders.size] } else { random_caps(study, edit rng) }
+  settings = Settings { ..brief, task_count: rng.between(1, 4) }
+  found = find_plans(Frozen.of(study), caps, settings)
+
+  var feeders = study.feeders
+  for edit feeder in feeders {
+    feeder.is_pinned = feeder.is_pinned or feeder.name == "small"
+  }
+
+  rivals = model.every_assignment(Study { ..study, feeders })
+  for at, plan in found.plans {
+    expect model.score(study, plan.assignment)
+      <= model.score(study, model.best_within(study, rivals, caps[at]))
   }
 }
 

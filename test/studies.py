@@ -230,6 +230,41 @@ def with_standard_rows(study, row_count):
     return with_even_targets(study)
 
 
+def with_large_feeders(study, seed):
+    """Returns the repaired study with five far larger feeders, and their names. Its targets suit a
+    plan that has those in other stages."""
+    rng, study = random.Random(seed), repaired(study)
+    large = rng.sample([f for f in study.current if f not in study.protected], 5)
+    demand, suited = dict(study.demand), dict(study.current)
+    for name in large:
+        size = rng.randrange(2_000_000, 9_000_000)
+        demand[name] = [size + kw for kw in demand[name]]
+        suited[name] = rng.choice(list(study.targets))
+
+    study = replace(study, demand=demand)
+    loads = {s: total_demand(study, [f for f in suited if suited[f] == s]) for s in study.targets}
+    return replace(study, targets={stage: load[0] for stage, load in loads.items()}), large
+
+
+def scores_of_moving(study, feeders):
+    """Returns the worst deviation and the changes of every plan that moves only these feeders."""
+    deviations = {}
+    for stage, target in study.targets.items():
+        others = [f for f, home in study.current.items() if home == stage and f not in feeders]
+        rest = total_demand(study, others)
+        for members in itertools.product([False, True], repeat=len(feeders)):
+            added = total_demand(study, itertools.compress(feeders, members))
+            deviations[stage, members] = max(abs(a + b - target) for a, b in zip(rest, added))
+
+    return [
+        (
+            max(deviations[stage, tuple(s == stage for s in stages)] for stage in study.targets),
+            sum(stage != study.current[name] for name, stage in zip(feeders, stages)),
+        )
+        for stages in itertools.product(study.targets, repeat=len(feeders))
+    ]
+
+
 def best_swaps(study, count):
     """Returns the worst deviation after making the best unpinned swap `count` times over."""
     members = {s: [f for f, home in study.current.items() if home == s] for s in study.targets}
