@@ -25,6 +25,7 @@ With `--max-changes`, each cap has its own shared best and its own plan, and rul
 - The tasks on a core take turns, so a short search of a large study may end before all of them have begun. Each one that has begun keeps its own copy of the assignment, so with 80,000 feeders, 10,000 tasks take about another gigabyte of memory each minute.
 - The search uses all of its time, unless only one plan is allowed. Then it answers at once. That's when there's just one stage, or every feeder is protected or pinned, or the repairs use up the largest cap and none of them gives a feeder its first stage.
 - All caps share the one time limit, and a plan found for one counts for every cap that it fits. On 300 to 1,500 feeders, in the default time, a cap of 20 should do at least as well as making the best swap of unpinned feeders ten times over. Repairs count against the 20, so they leave room for fewer swaps.
+- On up to 300 feeders and four stages, where the current plan keeps rule 1 and up to five feeders are far larger than the rest, each plan should in the default time be at least as good as the best that moves only those and fits its cap. A feeder's size is the most that it draws or exports in any profile.
 - A cap is written in digits alone, so a sign or a space is refused. `05` is 5.
 - Before the search, even with `0s`, a protected feeder is taken out of its stage, and an unprotected one that has no stage is put in one. Each of those repairs counts as a change. With `0s`, that's every cap's plan.
 - If several outcomes are equally bad, the worst is the first of their stages, and that stage's first profile, in the files' order.

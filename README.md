@@ -36,7 +36,7 @@ estate    second
 
 It exits with 2 for a mistake in an option or a file, and with 3 if the output is lost.
 
-The search is simulated annealing, by moving one feeder or swapping two. It may miss the very best plan, and since timing matters, two runs with one seed may differ. When it stops, any stage that would lose a feeder and gain one with the same demand in every profile keeps its own, and the other takes that one's place. Then each moved feeder is put back if that doesn't raise the worst deviation.
+The search is simulated annealing, by moving one feeder or swapping two. That can't exchange one very large feeder for two, so one task begins by trying every way to place the five largest feeders that may move. With more than four stages it takes fewer, so that there are at most 1,024 ways. The search may miss the very best plan, and since timing matters, two runs with one seed may differ. When it stops, any stage that would lose a feeder and gain one with the same demand in every profile keeps its own, and the other takes that one's place. Then each moved feeder is put back if that doesn't raise the worst deviation.
 
 ## Pinning a feeder
 To have a feeder left alone, add a column `pinned` to the feeders file, and write `yes` in its row. `no` or a blank doesn't pin it. Capitals, and spaces around the word, make no difference, and anything else is refused. Without the column, no feeder is pinned.
@@ -98,7 +98,7 @@ No plan can get below the floor, however many changes it has. In each profile, t
 
 Taking a protected feeder out of its stage, or giving an unprotected one its first stage, is a repair, and counts as a change. If any cap is too low for the repairs, the command says how many there are, prints no plan and exits with 2.
 
-The tasks take the caps in turn, and a plan found for one cap counts for every cap that it fits. One task begins by making the best swap again and again, for at most a quarter of the time limit.
+The tasks take the caps in turn, and a plan found for one cap counts for every cap that it fits. Once it has tried the largest feeders, one task makes the best swap again and again, for at most a quarter of the time limit.
 
 ## What's proved
 A plan is *allowed* if protected feeders are in no stage, every other feeder is in exactly one, and each pinned feeder is where the current plan has it.

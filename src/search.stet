@@ -4,6 +4,7 @@ import random
 import tasks
 import ./attempt { Attempt }
 import ./best { Best, Holder, offer }
+import ./largest { best_placements }
 import ./plan { Plan, has_no_trades }
 import ./shortlist { Caps, Shortlist, is_matched }
 import ./study { Study }
@@ -79,8 +80,11 @@ pub fn find_plans(study: Frozen<Study>, caps: Caps, settings: Settings) -> Short
 
   with Best = Holder(caps, start) {
     run_tasks(settings, (number, edit rng) => {
-      if number == 0 and caps[0] < study.feeders.size {
-        offer_best_swaps(start, caps[caps.size - 1], settings.time_limit / 4)
+      if number == 0 {
+        for plan in best_placements(start, tasks.is_canceled) { _ = offer(plan) }
+        if caps[0] < study.feeders.size {
+          offer_best_swaps(start, caps[caps.size - 1], settings.time_limit / 4)
+        }
       }
 
       explore(start, caps, open_caps, number, settings.task_count, edit rng)

@@ -98,7 +98,7 @@ fn Walk.random_feeder(self, edit rng: random.Rng) -> Size {
   }
 }
 
-fn Walk.stage_of(self, feeder: Size) -> Size {
+pub fn Walk.stage_of(self, feeder: Size) -> Size {
   @assignment[feeder] else panic("a movable feeder is in a stage")
 }
 
