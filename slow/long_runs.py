@@ -31,3 +31,6 @@ for seed, (profile_count, seconds, task_count) in enumerate([
     for cap, deviation in deviations.items():
         rival = min(score for score in rivals if score[1] <= cap)[0]
         assert deviation <= rival, f"cap {cap} got {deviation} kW, where they give {rival} kW"
+
+# Many tasks may take at most 1 GB more than 16 do.
+check_memory(seasonal_study(300, 8_760, 20), DEFAULT_SECONDS)

@@ -3,6 +3,7 @@ import itertools
 import math
 import os
 import random
+import re
 import subprocess
 import time
 from dataclasses import dataclass, replace
@@ -103,6 +104,26 @@ def count_busy_threads(core_count, task_count):
         child.communicate()
     assert child.returncode == 0
     return sum(ticks > max(user_times) / 10 for ticks in user_times)
+
+
+def peak_megabytes(seconds, task_count, caps=()):
+    """Returns the most memory that a search holds, on Linux."""
+    peak = 0
+    with subprocess.Popen(command(seconds, task_count, caps), stdout=subprocess.DEVNULL) as child:
+        while child.poll() is None:
+            if found := re.search(r"VmHWM:\s*(\d+)", Path(f"/proc/{child.pid}/status").read_text()):
+                peak = int(found[1]) * 1024 // 1_000_000
+            time.sleep(0.02)
+    assert child.returncode == 0 and peak > 0
+    return peak
+
+
+def check_memory(study, seconds, caps=()):
+    save_study(study)
+    few, many = (peak_megabytes(seconds, task_count, caps) for task_count in (16, 10_000))
+    shape = f"{len(study.current)} feeders, {len(study.targets)} stages"
+    print(f"{shape}, {seconds} s: {few} MB with 16 tasks, and {many} MB with 10000")
+    assert many <= few + 1_000
 
 
 def outputs_before_and_after(study, seconds, task_count, caps=()):
