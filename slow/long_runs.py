@@ -32,5 +32,8 @@ for seed, (profile_count, seconds, task_count) in enumerate([
         rival = min(score for score in rivals if score[1] <= cap)[0]
         assert deviation <= rival, f"cap {cap} got {deviation} kW, where they give {rival} kW"
 
-# Many tasks may take at most 1 GB more than 16 do.
+# Many tasks may take at most 1 GB more than 16 do, whichever way a study is large.
 check_memory(seasonal_study(300, 8_760, 20), DEFAULT_SECONDS)
+check_memory(seasonal_study(20, 1, 10_000), DEFAULT_SECONDS, caps=[2, 5, 20])
+check_memory(seasonal_study(3, 525_600, 2), DEFAULT_SECONDS)
+check_memory(seasonal_study(80_000, 1, 2), 3 * DEFAULT_SECONDS)

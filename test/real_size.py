@@ -83,3 +83,6 @@ if Path("/proc/self/task").exists():
     save_study(seasonal_study(200, 300, 6))
     assert count_busy_threads(core_count=3, task_count=16) == 3
     assert count_busy_threads(core_count=3, task_count=2) == 2
+
+    # Each attempt on this study holds 14 MB, so unbounded tasks would pass the limit at once.
+    check_memory(seasonal_study(20, 8_760, 200), 1)
