@@ -22,7 +22,8 @@ With `--max-changes`, each cap has its own shared best and its own plan, and rul
 
 ## Other rules
 - The time limit starts once the files are read. Each core finishes its batch of moves before it stops, and then the trades of identical feeders and the useless moves are undone, which together take a fraction of a second. Ctrl-C ends the command with no plan.
-- The tasks on a core take turns, so a short search of a large study may end before all of them have begun. Each one that has begun keeps its own copy of the assignment, so with 80,000 feeders, 10,000 tasks take about another gigabyte of memory each minute.
+- The tasks on a core take turns, so a short search of a large study may end before all of them have begun.
+- However many tasks there are, and however long the search, it takes at most 1 GB more memory than with 16 tasks. If there isn't room for all of their attempts at once, the rest wait their turn, even if that leaves cores idle on a machine with more than 16.
 - The search uses all of its time, unless only one plan is allowed. Then it answers at once. That's when there's just one stage, or every feeder is protected or pinned, or the repairs use up the largest cap and none of them gives a feeder its first stage.
 - All caps share the one time limit, and a plan found for one counts for every cap that it fits. On 300 to 1,500 feeders, in the default time, a cap of 20 should do at least as well as making the best swap of unpinned feeders ten times over. Repairs count against the 20, so they leave room for fewer swaps.
 - On up to 300 feeders and four stages, where the current plan keeps rule 1 and up to five feeders are far larger than the rest, each plan should in the default time be at least as good as the best that moves only those and fits its cap. A feeder's size is the most that it draws or exports in any profile.

@@ -31,7 +31,7 @@ estate    second
 | `--demand` | CSV with the column `feeder`, and a column of whole kilowatts for each profile. Every column but `feeder` is scored as a profile, so leave out any column of totals |
 | `--max-changes` | One to twenty different caps on the number of changes, each from 0 to 1,000,000, as in `0,10,25`. Each cap gets its own plan |
 | `--time-limit` | How long to search, 10s by default. `0s` just scores the current plan, once protected feeders are out of it and all others are in it |
-| `--tasks` | How many tasks search, from 1 to 10,000, and 16 by default |
+| `--tasks` | How many tasks search, from 1 to 10,000, and 16 by default. On a large study, some wait their turn, so that they take at most 1 GB more than 16 do |
 | `--seed` | The number that each task's seed is made from, 1 by default |
 
 It exits with 2 for a mistake in an option or a file, and with 3 if the output is lost.

@@ -35,6 +35,12 @@ pub type Attempt {
   claim @walk.study.has_choices() and @walk.study.allows(@best_assignment)
   claim every method { @walk.study == old @walk.study }
 
+// Returns a generous estimate of the memory that an attempt holds, with the plan that it began
+// from. That's several lists of feeders, and each stage's load in each profile.
+pub fn attempt_bytes(study: Study) -> Int {
+  128 * study.feeders.size + 16 * (study.stages.size + 1) * (study.profiles.size + 8)
+}
+
 // No one setting suits every study, so each attempt draws its own.
 pub fn Attempt.new(start: Plan, max_changes: Size, rounds: Int, edit rng: random.Rng) -> Attempt {
   require rounds > 0, start.study.has_choices()

@@ -1,8 +1,9 @@
 // Runs many tasks on all cores, which share their best plans until the time is up.
 import cores
 import random
+import semaphore { Semaphore }
 import tasks
-import ./attempt { Attempt }
+import ./attempt { Attempt, attempt_bytes }
 import ./best { Best, Holder, offer }
 import ./largest { best_placements }
 import ./plan { Plan, has_no_trades }
@@ -21,6 +22,11 @@ pub data Settings { time_limit: Duration, task_count: TaskCount, seed: Int }
 const restart_chance = 0.25
 
 const min_rounds = 8
+
+// Any number of tasks may take only 1 GB more than 16 do. Half of that is for their attempts, which
+// leaves room for the tasks themselves and for memory that's been freed but not yet reused.
+const usual_attempt_count = 16
+const extra_attempt_bytes = 500_000_000
 
 // Returns the best plan that's found with any number of changes.
 pub fn find_plan(study: Frozen<Study>, settings: Settings) -> Plan {
@@ -65,7 +71,7 @@ pub fn find_plans(study: Frozen<Study>, caps: Caps, settings: Settings) -> Short
 
   // The tasks are those that the settings ask for, and each explores with a stream of their seed.
   claim if study.has_choices_within(caps[caps.size - 1]) { run_tasks(settings) called }
-  claim before explore(_, _, _, _, _, rng) {
+  claim before take_turns(_, rng, _) {
     any random.stream(seed, number) returned stream {
       seed == settings.seed and 0 <= number < settings.task_count and identical(rng, stream)
     }
@@ -79,15 +85,15 @@ pub fn find_plans(study: Frozen<Study>, caps: Caps, settings: Settings) -> Short
   open_caps.retain(at => study.has_choices_within(caps[at]))
 
   with Best = Holder(caps, start) {
-    run_tasks(settings, (number, edit rng) => {
-      if number == 0 {
+    run_tasks(settings, max_attempts(study.value), (number, turn, edit rng) => {
+      if number == 0 and turn == 0 {
         for plan in best_placements(start, tasks.is_canceled) { _ = offer(plan) }
         if caps[0] < study.feeders.size {
           offer_best_swaps(start, caps[caps.size - 1], settings.time_limit / 4)
         }
       }
 
-      explore(start, caps, open_caps, number, settings.task_count, edit rng)
+      explore(start, caps, open_caps, number, settings.task_count, turn, edit rng)
     })
 
     trimmed = trim_all(Best.finish(caps, start))
@@ -114,19 +120,44 @@ proof fn unbeaten_is_current_or_a_gain(start: Plan, plan: Plan) {
   claim is_current_or_a_gain(start, plan)
 }
 
-// Runs `work` in every task at once, each with its own number and generator, and cancels them all
-// at the time limit. The tasks are dealt out to the cores in turn.
-fn run_tasks(settings: Settings, work: concurrent fn(Int, edit random.Rng)) {
-  core_count = min(cores.count(), settings.task_count)
+// Returns how many attempts there's memory for at once.
+fn max_attempts(study: Study) -> Int {
+  usual_attempt_count + extra_attempt_bytes / attempt_bytes(study)
+}
+
+// Each core has its own permits. If the cores shared one queue, a run of permits could go to the
+// tasks of one core and leave the others idle.
+shared port Permits = Semaphore
+
+// Starts every task, each with its own number and generator, and cancels them all at the time
+// limit. At most `max_at_once` of them are in `work` at any time. The tasks are dealt out to the
+// cores in turn, and so are the permits.
+fn run_tasks(settings: Settings, max_at_once: Int, work: concurrent fn(Int, Int, edit random.Rng)) {
+  core_count = min(cores.count(), min(settings.task_count, max_at_once))
 
   // Being cut short is the only way that the tasks end.
   _ = tasks.within(settings.time_limit, () => cores.each(core_count, core => {
-    tasks.each_index((settings.task_count - core).ceil_div(core_count), at => {
-      number = core + at * core_count
-      var rng = random.stream(settings.seed, number)
-      work(number, edit rng)
-    })
+    with Permits = Semaphore.new((max_at_once - core).ceil_div(core_count)) {
+      tasks.each_index((settings.task_count - core).ceil_div(core_count), at => {
+        number = core + at * core_count
+        var rng = random.stream(settings.seed, number)
+        take_turns(number, edit rng, work)
+      })
+    }
   }))
+}
+
+// Waits for a permit and calls `work`, again and again until the time is up. It passes the task's
+// number, how many turns it has had, and its generator.
+fn take_turns(number: Int, edit rng: random.Rng, work: fn(Int, Int, edit random.Rng)) {
+  var turn = 0
+  while not tasks.is_canceled() {
+    semaphore.with_permit(Permits, () => work(number, turn, edit rng)) catch tasks.CancelReason(_) {
+      return
+    }
+
+    turn += 1
+  }
 }
 
 // Makes the best swap again and again, and offers each plan on the way. Annealing usually does
@@ -143,7 +174,7 @@ fn offer_best_swaps(start: Plan, max_changes: Size, time_limit: Duration) {
   })
 }
 
-// Makes attempts until the time is up. They get longer, so that a short search finishes some and a
+// Makes a task's attempt for this turn. They get longer, so that a short search finishes some and a
 // long one cools slowly. `open_caps` has the position of each cap that leaves a choice.
 fn explore(
   start: Plan,
@@ -151,17 +182,16 @@ fn explore(
   open_caps: [Size],
   number: Int,
   task_count: TaskCount,
+  turn: Int,
   edit rng: random.Rng,
 ) {
+  var max_rounds = 2 * min_rounds
+  for _ in 0..turn / open_caps.size { max_rounds += max_rounds / 4 }
+
   // The caps are dealt out to the tasks in turn, so that each gets its share of even a few
   // attempts.
-  var attempt_count = 0, max_rounds = 2 * min_rounds
-  while not tasks.is_canceled() {
-    at = open_caps[(number + attempt_count * task_count) % open_caps.size]
-    make_attempt(start, at, caps[at], max_rounds, edit rng)
-    attempt_count += 1
-    if attempt_count % open_caps.size == 0 { max_rounds += max_rounds / 4 }
-  }
+  at = open_caps[(number + turn * task_count) % open_caps.size]
+  make_attempt(start, at, caps[at], max_rounds, edit rng)
 }
 
 // Makes one attempt for the cap at this position, and offers what it finds.
