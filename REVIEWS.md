@@ -1,4 +1,5 @@
 # Reviews
+The owner has since answered all of the questions below. NOTES.md and README.md have the rules that hold now.
 
 ## 2027-01-07, at a6acae6
 No bug found.

@@ -86,6 +86,17 @@ test mistake_after {
   :demand, "55", "2147483648"            => `demand:5: column "winter" should be from -2147483648 to 2147483647 kilowatts, not "2147483648"`
 }
 
+test "two columns with the same heading are refused, even if neither is read" {
+  expect mistake_after(:feeders, "protected", "protected,note,note")
+    == "feeders:1: two columns have the same name"
+  expect mistake_after(:stages, "target_kw", "target_kw,note, note")
+    == "stages:1: two columns have the same name"
+}
+
+test "a last line needs no newline" {
+  expect read_study(stages_csv.trim_end(), feeders_csv.trim_end(), demand_csv.trim_end()) == town()
+}
+
 // Says how a study's one feeder is read, given its stage, protected and pinned cells.
 fn pin_of(cells: Str) -> Text {
   feeders = "feeder,stage,protected,pinned\nmill,{cells}\n"

@@ -951,3 +951,12 @@ test "one large feeder is exchanged for two, under a cap that just allows it" wi
     }
   })
 }
+
+test "a comma always separates caps, and the last --max-changes counts" with scenarios {
+  with_town(() => {
+    expected = run_command("{search_town} --max-changes 0,1")
+    expect expected.exit_code == 0
+    expect run_command("{search_town} --max-changes 1,000") == expected
+    expect run_command("{search_town} --max-changes 2 --max-changes 0,1") == expected
+  })
+}
