@@ -108,6 +108,7 @@ The proofs begin after the files are read, and end before the report is written.
 - A plan's deviation is the largest absolute difference between shed load and target over all profiles and stages, and it occurs at the plan's worst profile and stage.
 - A plan's changes are exactly the feeders whose stage differs from the current plan, so a pinned feeder is never among them.
 - Leaving out any one of a reported plan's moves from a stage to another would raise its deviation. Several of them might still be left out together.
+- In no reported plan does a stage both lose an unprotected feeder and gain one with the same demand in every profile. Taking such trades out changes no stage's load, and adds no change.
 - No plan has more changes than its cap, repairs included. Each cap's plan is at least as good as every other plan in the report that fits that cap, so a larger cap never has a worse plan.
 - The floor is as defined above, and no allowed plan has a lower deviation.
 - The number of repairs is the fewest changes that an allowed plan can have. It's 0 only if the current plan is allowed.
@@ -125,12 +126,16 @@ The proofs can't follow what other cores do to a shared best. So the command che
 
 ## What's only tested
 - That comparing an offer with the shared best and replacing it happen as one step. Offers that are made at once must leave what they would one at a time.
-- That there are as many tasks as `--tasks` says, that they run at once and on several cores, and that each has a different seed.
+- That there are as many tasks as `--tasks` says, that they run on several cores, at once or in turn, and that each has a different seed.
+- That 10,000 tasks take at most 1 GB more memory than 16. Scripts measure it for up to 30 s, on studies with many feeders, stages or profiles.
 - That about three in four of a task's attempts at a better plan build on the shared best, and the rest begin again from the repaired current plan.
 - The running score by which a task judges its moves, and decides what to offer. It's compared with a slow model.
-- Reading the files and the caps, and writing the report. That includes which feeders are protected or pinned, refusing a pin that blocks a repair, and putting each name and figure in its place.
+- Reading the files and the caps, and writing the report. That includes which feeders are protected or pinned, refusing a pin that blocks a repair, a heading that's nearly `pinned` or a name that isn't a stage, and putting each name and figure in its place.
 - That a cap with just enough room for the repairs is accepted.
 - That the command answers at once if the pins or the largest cap allow only one plan.
 - That a `pinned` column that pins nothing makes no difference.
 - Stopping at the time limit. On studies of up to 80,000 feeders, a script allows half a second over, apart from reading and printing. With twenty caps, it does so on 10,000 feeders.
 - How good the plan is. Small studies are compared with the best of all their assignments, and each cap's plan with the best that fit it. On generated studies of up to 2,000 feeders and 900 profiles, a script works out the whole output again, and expects a deviation within 5% of a lower bound. On 300 and 1,500 feeders, it expects a cap of 20 to do at least as well in 2 s as making the best swap ten times over. It also checks both on 1,500 feeders with half of them pinned, where the swaps leave those alone.
+- That each cap's plan is as good as the best that fits it and moves only up to five far larger feeders. Drawn studies of up to four stages are compared with every such plan, and a script does the same with 300 feeders.
+
+`stet test --scripts` runs test/real_size.py. The checks in slow/long_runs.py take about three minutes, so run that by hand, in an empty folder and with the built program's path in `PROGRAM`.
