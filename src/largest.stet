@@ -4,7 +4,7 @@ import ./plan { Plan }
 import ./study { Assignment, Feeder, Study }
 import ./walk { Move, Walk }
 
-// That's enough for five feeders in four stages. With more stages, fewer feeders are tried.
+// These allow for five feeders in four stages. With more stages, fewer feeders are tried.
 const max_feeders = 5
 const max_placements = 1024
 

@@ -130,8 +130,8 @@ fn max_attempts(study: Study) -> Int {
 shared port Permits = Semaphore
 
 // Starts every task, each with its own number and generator, and cancels them all at the time
-// limit. At most `max_at_once` of them are in `work` at any time. The tasks are dealt out to the
-// cores in turn, and so are the permits.
+// limit. They call `work` as `take_turns` says, at most `max_at_once` of them at a time. The tasks
+// are dealt out to the cores in turn, and so are the permits.
 fn run_tasks(settings: Settings, max_at_once: Int, work: concurrent fn(Int, Int, edit random.Rng)) {
   core_count = min(cores.count(), min(settings.task_count, max_at_once))
 

@@ -11,6 +11,8 @@ pub fn without_trades(plan: Plan) -> Assignment {
   study = plan.study
   moved = plan.changed_feeders.filter(at => study.feeders[at].is_movable())
   groups = moved.group_by(at => study.feeders[at].demand[..]).values()
+
+  // Each moved feeder is in a group with all of its moved twins, and with no other feeder.
   prove every twins in groups { are_twins(study.value, twins) }
   prove every at in moved {
     any twins in groups { twins.has(at) }
@@ -34,6 +36,7 @@ pub fn without_trades(plan: Plan) -> Assignment {
     undo_trades(study.value, twins, edit assignment)
   }
 
+  // Both feeders of a trade would have moved, so they'd be in one group.
   prove every lost in 0..assignment.size {
     every gained in 0..assignment.size {
       if is_trade(study.value, assignment, lost, gained) { moved.has(lost) and moved.has(gained) }
@@ -62,10 +65,58 @@ pub spec fn adds_no_change(study: Study, before: [Size?], after: [Size?]) -> Boo
   }
 }
 
+// A feeder that joins a stage swaps with a twin that has left it, which puts the twin back. It may
+// then have joined another such stage, so it follows a chain to its end, or a ring until it's back.
+fn undo_trades(study: Study, twins: [Int], edit assignment: [Size?]) {
+  proved require study.allows(assignment), are_twins(study, twins)
+  claim only_swaps_twins(study, twins, old assignment, assignment)
+  claim has_no_trades_among(study, assignment, twins, twins)
+
+  var leavers = twins.group_by(at => study.feeders[at].current_stage)
+  for done, joiner in twins {
+    invariant only_swaps_twins(study, twins, old assignment, assignment)
+    invariant lists_leavers(study, assignment, twins, leavers)
+    invariant has_no_trades_among(study, assignment, twins, twins[..done])
+
+    while assignment[joiner] != study.feeders[joiner].current_stage {
+      invariant only_swaps_twins(study, twins, old assignment, assignment)
+      invariant lists_leavers(study, assignment, twins, leavers)
+      invariant has_no_trades_among(study, assignment, twins, twins[..done])
+
+      edit candidates = leavers.get(assignment[joiner]) else break
+      leaver = candidates.pop() else break
+
+      // This does nothing if the leaver is back.
+      swap_twins(study, edit assignment, joiner, leaver)
+    }
+  }
+}
+
+fn swap_twins(study: Study, edit assignment: [Size?], joiner: Int, leaver: Int) {
+  proved require study.allows(assignment), are_twins(study, [joiner, leaver])
+  proved require assignment[joiner] != study.feeders[joiner].current_stage
+  proved require assignment[joiner] == study.feeders[leaver].current_stage
+  claim can_stand_in(study, old assignment, assignment)
+  claim assignment == (old assignment)
+    .with_item_at(joiner, (old assignment)[leaver])
+    .with_item_at(leaver, (old assignment)[joiner])
+
+  spec there = assignment[leaver] else 0
+  spec here = assignment[joiner] else 0
+  proof shed_load_after_move(study, assignment, joiner, there)
+  proof shed_load_after_move(study, assignment.with_item_at(joiner, there), leaver, here)
+  assignment.swap(joiner, leaver)
+}
+
 spec fn are_twins(study: Study, twins: [Int]) -> Bool {
   every at in twins {
     0 <= at < study.feeders.size and study.feeders[at].is_movable()
   } and every at in twins { study.feeders[at].demand == study.feeders[twins[0]].demand }
+}
+
+spec fn only_swaps_twins(study: Study, twins: [Int], before: [Size?], after: [Size?]) -> Bool {
+  can_stand_in(study, before, after)
+    and every at in 0..after.size { twins.has(at) or after[at] == before[at] }
 }
 
 spec fn has_no_trades_among(
@@ -93,56 +144,4 @@ spec fn lists_leavers(
       home = study.feeders[at].current_stage
       assignment[at] == home or (leavers.get(home) is some(listed) and listed.has(at))
     }
-}
-
-// A feeder that joins a stage swaps with a twin that has left it, which puts the twin back. It may
-// then have joined another such stage, so it follows a chain to its end, or a ring until it's back.
-fn undo_trades(study: Study, twins: [Int], edit assignment: [Size?]) {
-  proved require study.allows(assignment), are_twins(study, twins)
-  claim can_stand_in(study, old assignment, assignment)
-  claim every at in 0..assignment.size { twins.has(at) or assignment[at] == (old assignment)[at] }
-  claim has_no_trades_among(study, assignment, twins, twins)
-
-  var leavers = twins.group_by(at => study.feeders[at].current_stage)
-  for done, joiner in twins {
-    invariant can_stand_in(study, old assignment, assignment)
-    invariant every at in 0..assignment.size {
-      twins.has(at) or assignment[at] == (old assignment)[at]
-    }
-
-    invariant lists_leavers(study, assignment, twins, leavers)
-    invariant has_no_trades_among(study, assignment, twins, twins[..done])
-
-    while assignment[joiner] != study.feeders[joiner].current_stage {
-      invariant can_stand_in(study, old assignment, assignment)
-      invariant every at in 0..assignment.size {
-        twins.has(at) or assignment[at] == (old assignment)[at]
-      }
-
-      invariant lists_leavers(study, assignment, twins, leavers)
-      invariant has_no_trades_among(study, assignment, twins, twins[..done])
-
-      edit candidates = leavers.get(assignment[joiner]) else break
-      leaver = candidates.pop() else break
-
-      // This does nothing if the leaver is back.
-      swap_twins(study, edit assignment, joiner, leaver)
-    }
-  }
-}
-
-fn swap_twins(study: Study, edit assignment: [Size?], joiner: Int, leaver: Int) {
-  proved require study.allows(assignment), are_twins(study, [joiner, leaver])
-  proved require assignment[joiner] != study.feeders[joiner].current_stage
-  proved require assignment[joiner] == study.feeders[leaver].current_stage
-  claim can_stand_in(study, old assignment, assignment)
-  claim assignment == (old assignment)
-    .with_item_at(joiner, (old assignment)[leaver])
-    .with_item_at(leaver, (old assignment)[joiner])
-
-  spec first = assignment[leaver] else 0
-  spec second = assignment[joiner] else 0
-  proof shed_load_after_move(study, assignment, joiner, first)
-  proof shed_load_after_move(study, assignment.with_item_at(joiner, first), leaver, second)
-  assignment.swap(joiner, leaver)
 }
