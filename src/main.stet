@@ -7,6 +7,7 @@ import ./max_changes { MaxChanges }
 import ./report
 import ./search
 import ./study { Study }
+import ./turns
 
 const bad_input: u8 = 2
 const lost_output: u8 = 3
@@ -21,7 +22,7 @@ data Options {
   demand: cli.File,  // CSV with the column feeder, and a column of kilowatts for each profile
   max_changes: MaxChanges?,  // plan for each of these caps on changes, as in 0,10,25
   time_limit: Duration = 10s,  // how long to search
-  tasks: search.TaskCount = 16,  // how many tasks search at once
+  tasks: turns.TaskCount = 16,  // how many tasks search at once
   seed: Int = 1,  // each task's seed is made from this
 }
 
@@ -77,7 +78,7 @@ fn main() -> u8 {
     }
   }
 
-  settings = search.Settings {
+  settings = turns.Settings {
     time_limit: options.time_limit,
     task_count: options.tasks,
     seed: options.seed,

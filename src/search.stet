@@ -1,7 +1,5 @@
 // Runs many tasks on all cores, which share their best plans until the time is up.
-import cores
 import random
-import semaphore { Semaphore }
 import tasks
 import ./attempt { Attempt, attempt_bytes }
 import ./best { Best, Holder, offer }
@@ -10,12 +8,8 @@ import ./plan { Plan, has_no_trades }
 import ./shortlist { Caps, Shortlist, is_matched }
 import ./study { Study }
 import ./trim { trim_all }
+import ./turns { Settings, TaskCount, Turn, run_tasks }
 import ./walk { Walk }
-
-// Far more tasks than this would take longer than a short time limit just to start and stop.
-pub type TaskCount = Int where 1 <= it <= 10_000
-
-pub data Settings { time_limit: Duration, task_count: TaskCount, seed: Int }
 
 // Most attempts build on the shared best. The rest begin again from the current plan, so that the
 // tasks don't all get stuck in one place.
@@ -71,7 +65,7 @@ pub fn find_plans(study: Frozen<Study>, caps: Caps, settings: Settings) -> Short
 
   // The tasks are those that the settings ask for, and each explores with a stream of their seed.
   claim if study.has_choices_within(caps[caps.size - 1]) { run_tasks(settings) called }
-  claim before take_turns(_, rng, _) {
+  claim before turns.take_turns(_, rng, _) {
     any random.stream(seed, number) returned stream {
       seed == settings.seed and 0 <= number < settings.task_count and identical(rng, stream)
     }
@@ -85,15 +79,15 @@ pub fn find_plans(study: Frozen<Study>, caps: Caps, settings: Settings) -> Short
   open_caps.retain(at => study.has_choices_within(caps[at]))
 
   with Best = Holder(caps, start) {
-    run_tasks(settings, max_attempts(study.value), (number, turn, edit rng) => {
-      if number == 0 and turn == 0 {
+    run_tasks(settings, max_attempts(study.value), (turn, edit rng) => {
+      if turn.task_number == 0 and turn.earlier_turns == 0 {
         for plan in best_placements(start, tasks.is_canceled) { _ = offer(plan) }
         if caps[0] < study.feeders.size {
           offer_best_swaps(start, caps[caps.size - 1], settings.time_limit / 4)
         }
       }
 
-      explore(start, caps, open_caps, number, settings.task_count, turn, edit rng)
+      explore(start, caps, open_caps, settings.task_count, turn, edit rng)
     })
 
     trimmed = trim_all(Best.finish(caps, start))
@@ -125,41 +119,6 @@ fn max_attempts(study: Study) -> Int {
   usual_attempt_count + extra_attempt_bytes / attempt_bytes(study)
 }
 
-// Each core has its own permits. If the cores shared one queue, a run of permits could go to the
-// tasks of one core and leave the others idle.
-shared port Permits = Semaphore
-
-// Starts every task, each with its own number and generator, and cancels them all at the time
-// limit. They call `work` as `take_turns` says, at most `max_at_once` of them at a time. The tasks
-// are dealt out to the cores in turn, and so are the permits.
-fn run_tasks(settings: Settings, max_at_once: Int, work: concurrent fn(Int, Int, edit random.Rng)) {
-  core_count = min(cores.count(), min(settings.task_count, max_at_once))
-
-  // Being cut short is the only way that the tasks end.
-  _ = tasks.within(settings.time_limit, () => cores.each(core_count, core => {
-    with Permits = Semaphore.new((max_at_once - core).ceil_div(core_count)) {
-      tasks.each_index((settings.task_count - core).ceil_div(core_count), at => {
-        number = core + at * core_count
-        var rng = random.stream(settings.seed, number)
-        take_turns(number, edit rng, work)
-      })
-    }
-  }))
-}
-
-// Waits for a permit and calls `work`, again and again until the time is up. It passes the task's
-// number, how many turns it has had, and its generator.
-fn take_turns(number: Int, edit rng: random.Rng, work: fn(Int, Int, edit random.Rng)) {
-  var turn = 0
-  while not tasks.is_canceled() {
-    semaphore.with_permit(Permits, () => work(number, turn, edit rng)) catch tasks.CancelReason(_) {
-      return
-    }
-
-    turn += 1
-  }
-}
-
 // Makes the best swap again and again, and offers each plan on the way. Annealing usually does
 // better, but a small cap can't count on that when many caps share few cores. Trying every swap of
 // a large study would take too long, so this has a time limit of its own.
@@ -180,17 +139,16 @@ fn explore(
   start: Plan,
   caps: Caps,
   open_caps: [Size],
-  number: Int,
   task_count: TaskCount,
-  turn: Int,
+  turn: Turn,
   edit rng: random.Rng,
 ) {
   var max_rounds = 2 * min_rounds
-  for _ in 0..turn / open_caps.size { max_rounds += max_rounds / 4 }
+  for _ in 0..turn.earlier_turns / open_caps.size { max_rounds += max_rounds / 4 }
 
   // The caps are dealt out to the tasks in turn, so that each gets its share of even a few
   // attempts.
-  at = open_caps[(number + turn * task_count) % open_caps.size]
+  at = open_caps[(turn.task_number + turn.earlier_turns * task_count) % open_caps.size]
   make_attempt(start, at, caps[at], max_rounds, edit rng)
 }
 

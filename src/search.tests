@@ -160,76 +160,6 @@ test "each plan on the way of the best swaps is offered to the caps that it fits
   }
 }
 
-// What each task draws first from its generator, and when it starts.
-data Start { first_draw: u64, time: MonotonicTime }
-data StartLog { starts: List<Start> = [] }
-locked port Starts = StartLog { add, list }
-
-fn StartLog.add(edit self, start: Start) { @starts.push(start) }
-fn StartLog.list(self) -> List<Start> { @starts }
-
-test "as many tasks as were asked for run at once, each with its own stream of the seed" {
-  sim.set_max_delay(0ms)
-  cores.at_most(each(1, 2, 3, 4))
-  settings = Settings { time_limit: 1h, task_count: each(1, 2, 3, 7, 16), seed: each(1, 2, -5) }
-  begun = Clock.monotonic()
-  starts = with Starts = StartLog {} {
-    run_tasks(settings, usual_attempt_count, (_, _, edit rng) => {
-      Starts.add(Start { first_draw: rng.next(), time: Clock.monotonic() })
-      _ = tasks.sleep(2h)
-    })
-
-    Starts.list()
-  }
-
-  draws = starts.map(start => start.first_draw)
-  expect Set.of(draws).size == settings.task_count
-  expect draws.sorted()
-    == List
-      .filled_by(settings.task_count, number => {
-        var stream = random.stream(settings.seed, number)
-        stream.next()
-      })
-      .sorted()
-
-  expect starts.all(start => start.time - begun < 1s)
-  expect Clock.monotonic() - begun == 1h
-}
-
-// Each turn that a task has begun, and how many are going on.
-data TurnLog { begun: Set<(Int, Int)> = Set(), at_once: Int = 0, most_at_once: Int = 0 }
-locked port TurnsTaken = TurnLog { begin, end, read }
-
-fn TurnLog.begin(edit self, number: Int, turn: Int) {
-  @begun.add((number, turn))
-  @at_once += 1
-  @most_at_once = max(@most_at_once, @at_once)
-}
-
-fn TurnLog.end(edit self) { @at_once -= 1 }
-fn TurnLog.read(self) -> TurnLog { self }
-
-test "on any number of cores, as many tasks work at once as may, and each gets its turns" {
-  sim.set_max_delay(0ms)
-  cores.at_most(each(1, 3, 4))
-  max_at_once = each(2, 5, 16)
-  settings = Settings { ..brief, time_limit: 1m, task_count: each(1, 16, 40) }
-  log = with TurnsTaken = TurnLog {} {
-    run_tasks(settings, max_at_once, (number, turn, _) => {
-      TurnsTaken.begin(number, turn)
-      _ = tasks.sleep(1s)
-      TurnsTaken.end()
-    })
-
-    TurnsTaken.read()
-  }
-
-  expect log.most_at_once == min(max_at_once, settings.task_count)
-  expect every number in 0..settings.task_count {
-    log.begun.has((number, 0)) and log.begun.has((number, 1))
-  }
-}
-
 test "tasks that wait their turn find the best plan, and stop at the time limit" {
   sim.set_max_delay(0ms)
   study = Frozen.of(town())
@@ -237,8 +167,8 @@ test "tasks that wait their turn find the best plan, and stop at the time limit"
   settings = Settings { ..brief, time_limit: 2ms, task_count: 40 }
   begun = Clock.monotonic()
   with Best = Holder([5], start) {
-    run_tasks(settings, 2, (number, turn, edit rng) => {
-      explore(start, [5], [0], number, settings.task_count, turn, edit rng)
+    run_tasks(settings, 2, (turn, edit rng) => {
+      explore(start, [5], [0], settings.task_count, turn, edit rng)
     })
 
     expect Best.plan(0).assignment == [none, 1, 0, 0, 1]
@@ -289,15 +219,7 @@ test "the tasks finish a plan that was shared when it was one move from perfect"
     run_tasks(
       Settings { ..brief, seed: each(1, 2, 3) },
       usual_attempt_count,
-      (number, turn, edit rng) => explore(
-        start,
-        caps,
-        [0],
-        number,
-        brief.task_count,
-        turn,
-        edit rng,
-      ),
+      (turn, edit rng) => explore(start, caps, [0], brief.task_count, turn, edit rng),
     )
     expect Best.plan(0).score().deviation == 0
   }
