@@ -1,21 +1,14 @@
-// Runs many tasks on all cores, which share their best plans until the time is up.
+// The whole search. It starts the tasks, which share their best plans until the time is up, and
+// then trims those plans. strategy.stet has what the tasks do, and turns.stet has how they're run.
 import random
-import tasks
-import ./attempt { Attempt, attempt_bytes }
+import ./attempt { attempt_bytes }
 import ./best { Best, Holder, offer }
-import ./largest { best_placements }
 import ./plan { Plan, has_no_trades }
 import ./shortlist { Caps, Shortlist, is_matched }
+import ./strategy { Strategy }
 import ./study { Study }
 import ./trim { trim_all }
-import ./turns { Settings, TaskCount, Turn, run_tasks }
-import ./walk { Walk }
-
-// Most attempts build on the shared best. The rest begin again from the current plan, so that the
-// tasks don't all get stuck in one place.
-const restart_chance = 0.25
-
-const min_rounds = 8
+import ./turns { Settings, run_tasks }
 
 // Any number of tasks may take only 1 GB more than 16 do. Half of that is for their attempts, which
 // leaves room for the tasks themselves and for memory that's been freed but not yet reused.
@@ -28,7 +21,7 @@ pub fn find_plan(study: Frozen<Study>, settings: Settings) -> Plan {
     and caps == [study.feeders.size]
     and result == found.plans[0]
 
-  find_plans(study, [study.feeders.size], settings).plans[0]
+  find_plans(study, [study.unlimited_cap()], settings).plans[0]
 }
 
 // Returns the best plan that's found for each cap.
@@ -74,22 +67,13 @@ pub fn find_plans(study: Frozen<Study>, caps: Caps, settings: Settings) -> Short
   start = Plan(study, study.starting_assignment())
   if not study.has_choices_within(caps[caps.size - 1]) { return Shortlist(caps, start) }
 
-  // This looks at every feeder, so it's too slow for each of a crowd of tasks to do.
-  var open_caps = List.filled_by(caps.size, at => Size(at))
-  open_caps.retain(at => study.has_choices_within(caps[at]))
-
+  strategy = Strategy(start, caps, settings)
   with Best = Holder(caps, start) {
-    run_tasks(settings, max_attempts(study.value), (turn, edit rng) => {
-      if turn.task_number == 0 and turn.earlier_turns == 0 {
-        for plan in best_placements(start, tasks.is_canceled) { _ = offer(plan) }
-        if caps[0] < study.feeders.size {
-          offer_best_swaps(start, caps[caps.size - 1], settings.time_limit / 4)
-        }
-      }
-
-      explore(start, caps, open_caps, settings.task_count, turn, edit rng)
-    })
-
+    run_tasks(
+      settings,
+      max_attempts(study.value),
+      (turn, edit rng) => strategy.play(turn, edit rng),
+    )
     trimmed = trim_all(Best.finish(caps, start))
 
     // These steps keep the proofs of the claims about each plan short.
@@ -117,59 +101,4 @@ proof fn unbeaten_is_current_or_a_gain(start: Plan, plan: Plan) {
 // Returns how many attempts there's memory for at once.
 fn max_attempts(study: Study) -> Int {
   usual_attempt_count + extra_attempt_bytes / attempt_bytes(study)
-}
-
-// Makes the best swap again and again, and offers each plan on the way. Annealing usually does
-// better, but a small cap can't count on that when many caps share few cores. Trying every swap of
-// a large study would take too long, so this has a time limit of its own.
-fn offer_best_swaps(start: Plan, max_changes: Size, time_limit: Duration) {
-  _ = tasks.within(time_limit, () => {
-    var walk = Walk(start)
-    while walk.changes() <= max_changes {
-      move = walk.best_swap(tasks.is_canceled) else break
-      walk.apply(move)
-      _ = offer(Plan(walk.study, copy walk.assignment))
-    }
-  })
-}
-
-// Makes a task's attempt for this turn. They get longer, so that a short search finishes some and a
-// long one cools slowly. `open_caps` has the position of each cap that leaves a choice.
-fn explore(
-  start: Plan,
-  caps: Caps,
-  open_caps: [Size],
-  task_count: TaskCount,
-  turn: Turn,
-  edit rng: random.Rng,
-) {
-  var max_rounds = 2 * min_rounds
-  for _ in 0..turn.earlier_turns / open_caps.size { max_rounds += max_rounds / 4 }
-
-  // The caps are dealt out to the tasks in turn, so that each gets its share of even a few
-  // attempts.
-  at = open_caps[(turn.task_number + turn.earlier_turns * task_count) % open_caps.size]
-  make_attempt(start, at, caps[at], max_rounds, edit rng)
-}
-
-// Makes one attempt for the cap at this position, and offers what it finds.
-fn make_attempt(start: Plan, at: Size, cap: Size, max_rounds: Int, edit rng: random.Rng) {
-  claim before Attempt.new(from, _, _, _) { last choose_origin returned origin and from == origin }
-
-  from = choose_origin(start, at, edit rng)
-  var attempt = Attempt(from, cap, rng.between(min_rounds, max_rounds), edit rng)
-  while not attempt.is_over() {
-    attempt.run_round(edit rng, tasks.is_canceled)
-
-    // This test only saves scoring a hopeless candidate. `offer` makes the one that counts.
-    if Best.wants(attempt.best_score) { _ = offer(attempt.best_plan()) }
-
-    // Yielding comes last, or a crowd of tasks could spend the whole time limit setting up.
-    if not tasks.yield_now() { return }
-  }
-}
-
-// Returns the plan to begin from, in an attempt for the cap at this position.
-fn choose_origin(start: Plan, at: Size, edit rng: random.Rng) -> Plan {
-  if rng.chance(restart_chance) { copy start } else { Best.plan(at) }
 }

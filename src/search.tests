@@ -1,7 +1,6 @@
 import sim
 import ./model
 import ./samples { small_study, study_with_large_feeders, town, town_with_pins }
-import ./study { Feeder, Kilowatts, Stage }
 
 // The simulated clock hardly moves while tasks compute, so even this is thousands of rounds.
 const brief = Settings { time_limit: 1ms, task_count: 3, seed: 1 }
@@ -49,7 +48,7 @@ test "each cap's plan is as good as the best that fits it and moves only the lar
   sim.set_max_delay(0ms)
   var rng = random.new(seed)
   study = study_with_large_feeders(edit rng)
-  caps = if rng.chance(0.3) { [study.feeders.size] } else { random_caps(study, edit rng) }
+  caps = if rng.chance(0.3) { [study.unlimited_cap()] } else { random_caps(study, edit rng) }
   settings = Settings { ..brief, task_count: rng.between(1, 4) }
   found = find_plans(Frozen.of(study), caps, settings)
 
@@ -138,89 +137,4 @@ test "a cap that the repairs use up still chooses a new feeder's stage" {
   study = Frozen.of(Study { ..town(), feeders })
   expect study.starting_assignment() == [none, 0, 0, 1, 0]
   expect find_plans(study, [1], brief).plans[0].assignment == [none, 0, 0, 1, 1]
-}
-
-test "each plan on the way of the best swaps is offered to the caps that it fits" {
-  sim.set_max_delay(0ms)
-  study = Frozen.of(Study {
-    profiles: ["noon"],
-    stages: [Stage { name: "east", target: 12 }, Stage { name: "west", target: 12 }],
-    feeders: List.filled_by(8, at => Feeder {
-      name: "{at}",
-      is_protected: false,
-      current_stage: Size(at / 4),
-      demand: [if at < 4 { 5 } else { 1 }],
-    }),
-  })
-
-  start = Plan(study, study.starting_assignment())
-  with Best = Holder([1, 2, 4], start) {
-    offer_best_swaps(start, 4, 1s)
-    expect List.filled_by(3, at => Best.plan(at).worst.deviation) == [8, 4, 0]
-  }
-}
-
-test "tasks that wait their turn find the best plan, and stop at the time limit" {
-  sim.set_max_delay(0ms)
-  study = Frozen.of(town())
-  start = Plan(study, study.starting_assignment())
-  settings = Settings { ..brief, time_limit: 2ms, task_count: 40 }
-  begun = Clock.monotonic()
-  with Best = Holder([5], start) {
-    run_tasks(settings, 2, (turn, edit rng) => {
-      explore(start, [5], [0], settings.task_count, turn, edit rng)
-    })
-
-    expect Best.plan(0).assignment == [none, 1, 0, 0, 1]
-  }
-
-  expect Clock.monotonic() - begun == 2ms
-}
-
-test "about three attempts in four begin from the latest shared best, and the rest afresh" {
-  study = Frozen.of(town())
-  start = Plan(study, [none, 0, 0, 0, 0])
-  var rng = random.new(1)
-  with Best = Holder([study.feeders.size], start) {
-    for best in [Plan(study, [none, 0, 0, 1, 1]), Plan(study, [none, 1, 0, 0, 1])] {
-      expect offer(best)
-      origins = List.filled_by(1000, _ => choose_origin(start, 0, edit rng))
-      expect origins.all(origin => origin == best or origin == start)
-      expect 700 <= origins.count(origin => origin == best) <= 800
-    }
-  }
-}
-
-// The two feeders of each pair add up to 1,000 kW in every profile. So a plan is perfect if it puts
-// ten whole pairs in each stage, but a brief search from the current plan doesn't find one.
-fn paired_study() -> Study {
-  var rng = random.new(1), feeders = List<Feeder>()
-  profiles = List.filled_by(6, at => "profile {at}")
-  for pair in 0..30 {
-    demand = profiles.map(_ => Kilowatts(if pair == 0 { 3 } else { rng.below(1000) }))
-    feeder = Feeder { name: "{pair}a", is_protected: false, current_stage: 0, demand }
-    feeders.push(feeder)
-    feeders.push(Feeder { ..feeder, name: "{pair}b", demand: demand.map(kw => 1000 - kw) })
-  }
-
-  stages = List.filled_by(3, at => Stage { name: "stage {at}", target: 10_000 })
-  Study { profiles, stages, feeders }
-}
-
-test "the tasks finish a plan that was shared when it was one move from perfect" {
-  sim.set_max_delay(0ms)
-  study = Frozen.of(paired_study())
-  start = Plan(study, study.starting_assignment())
-  var assignment = List.filled_by(60, at => some(Size(at / 20)))
-  assignment[0] = 1  // This feeder is so small that no unrelated plan beats the shared one.
-  caps: Caps = [study.feeders.size]
-  with Best = Holder(caps, start) {
-    expect offer(Plan(study, assignment))
-    run_tasks(
-      Settings { ..brief, seed: each(1, 2, 3) },
-      usual_attempt_count,
-      (turn, edit rng) => explore(start, caps, [0], brief.task_count, turn, edit rng),
-    )
-    expect Best.plan(0).score().deviation == 0
-  }
 }

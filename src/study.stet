@@ -87,6 +87,10 @@ pub fn Study.starting_assignment(self) -> Assignment {
   })
 }
 
+// Returns the cap that stands for having none. No plan has more changes than there are feeders, so
+// every plan fits it.
+pub fn Study.unlimited_cap(self) -> Size { @feeders.size }
+
 // Returns whether more than one assignment is allowed.
 pub fn Study.has_choices(self) -> Bool {
   // The harm: the search is never skipped when it has something to find.

@@ -12,6 +12,9 @@ pub data Settings { time_limit: Duration, task_count: TaskCount, seed: Int }
 // One turn of one task. Tasks are numbered from 0, and each counts its own turns.
 pub data Turn { task_number: Int, earlier_turns: Int }
 
+// Returns whether this is the first task's first turn, which every run has just one of.
+pub fn Turn.is_opening(self) -> Bool { @task_number == 0 and @earlier_turns == 0 }
+
 // Each core has its own permits. If the cores shared one queue, a run of permits could go to the
 // tasks of one core and leave the others idle.
 shared port Permits = Semaphore
