@@ -1,5 +1,5 @@
 // The deviation that no plan can get below.
-import ./plan { add_demand, is_within, shed_load }
+import ./loads { add_demand, is_within, shed_load }
 import ./study { Assignment, Study }
 
 // Every unprotected feeder is in some stage. So in each profile, the stages have to share out the

@@ -1,6 +1,7 @@
 // Assignments with their exact scores. Only this module can make a Plan, so whatever the search
 // does, it can't share or print one that isn't allowed or that has the wrong score.
-import ./study { Assignment, Kilowatts, Study }
+import ./loads { deviation_at, shed_load, shed_loads }
+import ./study { Assignment, Study }
 
 pub data Score { deviation: Int, changes: Int }
 
@@ -55,27 +56,6 @@ pub fn Plan.score(self) -> Score {
   Score { deviation: @worst.deviation, changes: @changed_feeders.size }
 }
 
-// The load that a stage sheds in a profile, counting only the first `count` feeders.
-spec fn shed_by_first(
-  study: Study,
-  assignment: [Size?],
-  stage: Int,
-  profile: Int,
-  count: Int,
-) -> Int {
-  range_list(0, count).sum(at => {
-    if assignment[at] == stage { Int(study.feeders[at].demand[profile]) } else { 0 }
-  })
-}
-
-pub spec fn shed_load(study: Study, assignment: [Size?], stage: Int, profile: Int) -> Int {
-  shed_by_first(study, assignment, stage, profile, assignment.size)
-}
-
-spec fn deviation_at(study: Study, assignment: [Size?], stage: Int, profile: Int) -> Int {
-  (shed_load(study, assignment, stage, profile) - study.stages[stage].target).abs()
-}
-
 // The outcome's numbers are true, and no stage is further from its target in any profile.
 spec fn is_worst(study: Study, assignment: [Size?], worst: Outcome) -> Bool {
   worst.stage < study.stages.size
@@ -87,88 +67,6 @@ spec fn is_worst(study: Study, assignment: [Size?], worst: Outcome) -> Bool {
         deviation_at(study, assignment, stage, profile) <= worst.deviation
       }
     }
-}
-
-// No stage is further than `limit` from its target in any profile.
-pub spec fn is_within(study: Study, assignment: [Size?], limit: Int) -> Bool {
-  every stage in 0..study.stages.size {
-    every profile in 0..study.profiles.size {
-      deviation_at(study, assignment, stage, profile) <= limit
-    }
-  }
-}
-
-// The feeder has moved from one stage to another, and could go back alone within the limit.
-pub spec fn can_undo(study: Study, assignment: [Size?], at: Int, limit: Int) -> Bool {
-  not study.feeders[at].is_protected
-    and study.feeders[at].current_stage is some(home)
-    and assignment[at] != home
-    and is_within(study, assignment.with_item_at(at, home), limit)
-}
-
-// The plan would have a higher deviation without any one of its moves from a stage to another.
-pub spec fn Plan.needs_every_move(self) -> Bool {
-  every at in 0..@assignment.size {
-    not can_undo(@study.value, @assignment, at, @worst.deviation)
-  }
-}
-
-// A stage loses the first feeder, which isn't protected, and gains the second, which has the same
-// demand in every profile.
-pub spec fn is_trade(study: Study, assignment: [Size?], lost: Int, gained: Int) -> Bool {
-  not study.feeders[lost].is_protected
-    and study.feeders[lost].current_stage is some(stage)
-    and assignment[lost] != stage
-    and study.feeders[gained].current_stage != stage
-    and assignment[gained] == stage
-    and study.feeders[lost].demand == study.feeders[gained].demand
-}
-
-pub spec fn has_no_trades(study: Study, assignment: [Size?]) -> Bool {
-  every lost in 0..assignment.size {
-    every gained in 0..assignment.size { not is_trade(study, assignment, lost, gained) }
-  }
-}
-
-// Moving a feeder takes its demand from one stage and gives it to another, and changes no other
-// load.
-pub proof fn shed_load_after_move(study: Study, assignment: [Size?], at: Int, to: Size) {
-  require assignment.size == study.feeders.size, 0 <= at < assignment.size
-  claim every stage in 0..study.stages.size {
-    every profile in 0..study.profiles.size {
-      shed_load(study, assignment.with_item_at(at, to), stage, profile)
-        == shed_load(study, assignment, stage, profile)
-          - (if assignment[at] == stage { Int(study.feeders[at].demand[profile]) } else { 0 })
-          + (if to == stage { Int(study.feeders[at].demand[profile]) } else { 0 })
-    }
-  }
-}
-
-// Returns the load that a stage sheds in each profile.
-pub fn shed_loads(study: Study, assignment: [Size?], stage: Size) -> List<Int> {
-  require assignment.size == study.feeders.size
-  claim result.size == study.profiles.size
-  claim every profile in 0..result.size {
-    result[profile] == shed_load(study, assignment, stage, profile)
-  }
-
-  var loads = List.filled(study.profiles.size, 0)
-  for at, feeder in study.feeders {
-    invariant every profile in 0..loads.size {
-      loads[profile] == shed_by_first(study, assignment, stage, profile, at)
-    }
-
-    if assignment[at] == stage { add_demand(edit loads, feeder.demand) }
-  }
-
-  loads
-}
-
-pub fn add_demand(edit loads: [Int], demand: [Kilowatts]) {
-  require loads.size == demand.size
-  claim every profile in 0..loads.size { loads[profile] == (old loads)[profile] + demand[profile] }
-
-  for profile in 0..loads.size { loads[profile] += demand[profile] }
 }
 
 // Of several outcomes that are equally bad, returns the first stage's first.

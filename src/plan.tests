@@ -1,7 +1,7 @@
 import random
 import ./model
 import ./samples { small_study, town }
-import ./study { Feeder, Stage }
+import ./study { Feeder, Kilowatts, Stage }
 
 test "a score is the largest difference, whether it's over or under the target" {
   study = Frozen.of(town())

@@ -3,11 +3,12 @@
 import random
 import ./attempt { attempt_bytes }
 import ./best { Best, Holder, offer }
-import ./plan { Plan, has_no_trades }
+import ./plan { Plan }
 import ./shortlist { Caps, Shortlist, is_matched }
 import ./strategy { Strategy }
 import ./study { Study }
-import ./trim { trim_all }
+import ./trades { has_no_trades }
+import ./trim { needs_every_move, trim_all }
 import ./turns { Settings, run_tasks }
 
 // Any number of tasks may take only 1 GB more than 16 do. Half of that is for their attempts, which
@@ -39,7 +40,7 @@ pub fn find_plans(study: Frozen<Study>, caps: Caps, settings: Settings) -> Short
   }
 
   // The harm: one useful move doesn't bring useless ones along with it.
-  claim every plan in result.plans { plan.needs_every_move() }
+  claim every plan in result.plans { needs_every_move(plan) }
 
   // Nor is a planner asked to replace a feeder with one that's just like it.
   claim every plan in result.plans { has_no_trades(study.value, plan.assignment) }

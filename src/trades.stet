@@ -1,6 +1,7 @@
 // Takes trades out of a plan. In a trade, a stage loses a feeder and gains its twin, which is one
 // with the same demand in every profile. The search can't tell twins apart, so it makes many.
-import ./plan { Plan, has_no_trades, is_trade, shed_load, shed_load_after_move }
+import ./loads { shed_load, shed_load_after_move }
+import ./plan { Plan }
 import ./study { Assignment, Study }
 
 // Returns an assignment with the plan's loads and no trades.
@@ -45,6 +46,23 @@ pub fn without_trades(plan: Plan) -> Assignment {
 
   prove has_no_trades_among(study.value, assignment, moved, moved)
   assignment
+}
+
+// A stage loses the first feeder, which isn't protected, and gains the second, which has the same
+// demand in every profile.
+spec fn is_trade(study: Study, assignment: [Size?], lost: Int, gained: Int) -> Bool {
+  not study.feeders[lost].is_protected
+    and study.feeders[lost].current_stage is some(stage)
+    and assignment[lost] != stage
+    and study.feeders[gained].current_stage != stage
+    and assignment[gained] == stage
+    and study.feeders[lost].demand == study.feeders[gained].demand
+}
+
+pub spec fn has_no_trades(study: Study, assignment: [Size?]) -> Bool {
+  every lost in 0..assignment.size {
+    every gained in 0..assignment.size { not is_trade(study, assignment, lost, gained) }
+  }
 }
 
 // The second assignment is allowed, gives every stage the same loads as the first, and changes no

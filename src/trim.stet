@@ -2,12 +2,11 @@
 // aren't the worst, and may not have undone them by the time that it stops.
 import parallel
 import random
-import ./plan {
-  Plan, add_demand, can_undo, has_no_trades, is_within, shed_load, shed_load_after_move, shed_loads,
-}
+import ./loads { add_demand, is_within, remove_demand, shed_load, shed_load_after_move, shed_loads }
+import ./plan { Plan }
 import ./shortlist { Shortlist, is_matched }
 import ./study { Assignment, Kilowatts, Study }
-import ./trades { adds_no_change, without_trades }
+import ./trades { adds_no_change, has_no_trades, without_trades }
 
 // Trims each plan. That can make it fit a smaller cap, or beat the plan of a larger one, so the
 // caps choose again among the trimmed plans.
@@ -51,7 +50,7 @@ pub fn trim_all(found: Shortlist) -> Shortlist {
 // Takes out the trades, and then puts feeders back in their current stages, until none can go back
 // without a higher deviation. Putting a feeder back never makes a new trade.
 pub fn trim(plan: Plan) -> Plan {
-  claim result.study == plan.study and result.needs_every_move()
+  claim result.study == plan.study and needs_every_move(result)
   claim has_no_trades(plan.study.value, result.assignment)
   claim result.worst.deviation <= plan.worst.deviation
   claim result.changed_feeders.size <= plan.changed_feeders.size
@@ -74,6 +73,21 @@ pub fn trim(plan: Plan) -> Plan {
     plan.study.value, plan.assignment, trimmed.assignment, plan.assignment.size,
   )
   trimmed
+}
+
+// The plan would have a higher deviation without any one of its moves from a stage to another.
+pub spec fn needs_every_move(plan: Plan) -> Bool {
+  every at in 0..plan.assignment.size {
+    not can_undo(plan.study.value, plan.assignment, at, plan.worst.deviation)
+  }
+}
+
+// The feeder has moved from one stage to another, and could go back alone within the limit.
+spec fn can_undo(study: Study, assignment: [Size?], at: Int, limit: Int) -> Bool {
+  not study.feeders[at].is_protected
+    and study.feeders[at].current_stage is some(home)
+    and assignment[at] != home
+    and is_within(study, assignment.with_item_at(at, home), limit)
 }
 
 spec fn only_undoes(study: Study, before: [Size?], after: [Size?]) -> Bool {
@@ -139,8 +153,8 @@ fn Draft.try_undo(edit self, at: Int) -> Bool {
   if from == home { return false }
 
   proof shed_load_after_move(@study.value, @assignment, at, home)
-  if not fits(@loads[from], -1, feeder.demand, @study.stages[from].target, @limit) { return false }
-  if not fits(@loads[home], 1, feeder.demand, @study.stages[home].target, @limit) { return false }
+  if not can_lose(@loads[from], feeder.demand, @study.stages[from].target, @limit) { return false }
+  if not can_gain(@loads[home], feeder.demand, @study.stages[home].target, @limit) { return false }
 
   remove_demand(edit @loads[from], feeder.demand)
   add_demand(edit @loads[home], feeder.demand)
@@ -148,16 +162,16 @@ fn Draft.try_undo(edit self, at: Int) -> Bool {
   true
 }
 
-// Returns whether a stage would stay within the limit if it gained (1) or lost (-1) this demand.
-fn fits(loads: [Int], sign: Int, demand: [Kilowatts], target: Kilowatts, limit: Int) -> Bool {
+// Returns whether a stage with these loads would be within the limit if it lost this demand.
+fn can_lose(loads: [Int], demand: [Kilowatts], target: Kilowatts, limit: Int) -> Bool {
   require loads.size == demand.size
 
-  every at in 0..loads.size { (loads[at] + sign * demand[at] - target).abs() <= limit }
+  every at in 0..loads.size { (loads[at] - demand[at] - target).abs() <= limit }
 }
 
-fn remove_demand(edit loads: [Int], demand: [Kilowatts]) {
+// Returns whether a stage with these loads would be within the limit if it gained this demand.
+fn can_gain(loads: [Int], demand: [Kilowatts], target: Kilowatts, limit: Int) -> Bool {
   require loads.size == demand.size
-  claim every profile in 0..loads.size { loads[profile] == (old loads)[profile] - demand[profile] }
 
-  for profile in 0..loads.size { loads[profile] -= demand[profile] }
+  every at in 0..loads.size { (loads[at] + demand[at] - target).abs() <= limit }
 }

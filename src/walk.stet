@@ -1,7 +1,8 @@
 // One task's assignment as it makes local moves. Each stage's load is kept up to date, so that a
 // move is judged without adding up the other feeders.
 import random
-import ./plan { Plan, Score, shed_loads }
+import ./loads { shed_loads }
+import ./plan { Plan, Score }
 import ./study { Assignment, Kilowatts, Study }
 
 // The feeder goes from one stage to another. In a swap, its partner goes the other way.
