@@ -3,10 +3,22 @@
 import random
 import ./loads { shed_loads }
 import ./plan { Plan, Score }
-import ./study { Assignment, Kilowatts, Study }
+import ./study { Assignment, Feeder, Kilowatts, Study }
 
 // The feeder goes from one stage to another. In a swap, its partner goes the other way.
 pub data Move { feeder: Size, from: Size, to: Size, partner: Size? }
+
+// Returns the demand that goes from the stage `from`, and the demand that comes to it. This takes
+// parts of a walk and not the whole, so that the walk can change its gaps while it reads these.
+inline fn Move.demands(
+  self,
+  feeders: [Feeder],
+  no_demand: [Kilowatts],
+) -> ([Kilowatts], [Kilowatts]) {
+  going = feeders[@feeder].demand[..]
+  coming = if @partner is some(partner) { feeders[partner].demand[..] } else { no_demand }
+  (going, coming)
+}
 
 pub type Walk {
   pub readonly assignment: Assignment,
@@ -175,13 +187,7 @@ pub fn Walk.added_changes(self, move: Move) -> Int {
 pub fn Walk.can_afford(self, move: Move, goal: Int, allowance: Int) -> Bool {
   from = @gaps[move.from]
   to = @gaps[move.to]
-  going = @study.feeders[move.feeder].demand[..]
-  coming = if move.partner is some(partner) {
-    @study.feeders[partner].demand[..]
-  } else {
-    @no_demand[..]
-  }
-
+  (going, coming) = move.demands(@study.feeders, @no_demand)
   limit = overshoot(from.deviation, goal) + overshoot(to.deviation, goal) + allowance
 
   // Most moves are ruled out by the profiles that are worst now, with no look at the others.
@@ -202,13 +208,7 @@ pub fn Walk.apply(edit self, move: Move) {
   @reassign(move.feeder, move.to)
   if move.partner is some(partner) { @reassign(partner, move.from) }
 
-  going = @study.feeders[move.feeder].demand[..]
-  coming = if move.partner is some(partner) {
-    @study.feeders[partner].demand[..]
-  } else {
-    @no_demand[..]
-  }
-
+  (going, coming) = move.demands(@study.feeders, @no_demand)
   @gaps[move.from].exchange(coming, going)
   @gaps[move.to].exchange(going, coming)
 }
