@@ -1,4 +1,5 @@
 import random
+import ./mistake { Source }
 import ./plan { Plan }
 import ./report
 import ./samples { demand_csv, feeders_csv, small_study, stages_csv, town }
@@ -35,7 +36,7 @@ test "rows and columns may be in any order, as a spreadsheet saves them" {
 
 fn csv_file(header: Str, rows: [Text]) -> Text { "{header}\n{rows.join("\n")}\n" }
 
-fn yes_or_no(answer: Bool) -> Str {
+fn yes_or_no_cell(answer: Bool) -> Str {
   if answer { "yes" } else { "no" }
 }
 
@@ -48,7 +49,7 @@ test "a study reads back from its files, whatever the order of the demand's rows
   stage_rows = study.stages.map(stage => "{stage.name},{stage.target}")
   feeder_rows = study.feeders.map(feeder => {
     stage = if feeder.current_stage is some(at) { study.stages[at].name[..] } else { "" }
-    "{feeder.name},{stage},{yes_or_no(feeder.is_protected)},{yes_or_no(feeder.is_pinned)}"
+    "{feeder.name},{stage},{yes_or_no_cell(feeder.is_protected)},{yes_or_no_cell(feeder.is_pinned)}"
   })
 
   var demand_rows =

@@ -4,6 +4,7 @@ import io
 import system
 import ./input
 import ./max_changes { MaxChanges }
+import ./mistake { Mistake, Source }
 import ./report
 import ./search
 import ./study { Study }
@@ -28,7 +29,7 @@ data Options {
 
 Options is cli.Cli
 
-fn Options.file(self, source: input.Source) -> Str {
+fn Options.file(self, source: Source) -> Str {
   match source {
     :stages => @stages.text()
     :feeders => @feeders.text()
@@ -44,7 +45,7 @@ fn load_study(options: Options) -> Study {
   )
 }
 
-fn explain(mistake: input.Mistake, options: Options) -> Text {
+fn explain(mistake: Mistake, options: Options) -> Text {
   line = if mistake.line is some(number) { ":{number}" } else { "" }
   "{options.file(mistake.source)}{line}: {mistake.message}"
 }
@@ -73,7 +74,7 @@ fn main() -> u8 {
   options = cli.read<Options>("block-search") catch e { return cli.report(e) }
   study = Frozen.of(load_study(options)) catch e {
     return match e {
-      input.Mistake(mistake) => complain(bad_input, explain(mistake, options))
+      Mistake(mistake) => complain(bad_input, explain(mistake, options))
       io.Error(error) => complain(bad_input, "{error.unquoted()}")
     }
   }
