@@ -9,7 +9,7 @@ test "an attempt's best never gets worse, keeps to its cap, and has the score th
   study = Frozen.of(small_study(edit rng))
   if not study.has_choices() { return }
 
-  start = Plan(study, study.starting_assignment())
+  start = Plan.starting(study)
   cap = Size(rng.between(study.repair_count(), study.feeders.size))
   var attempt = Attempt(start, cap, 5, edit rng)
   var previous = model.score(study.value, start.assignment)
@@ -27,7 +27,7 @@ test "an attempt's best never gets worse, keeps to its cap, and has the score th
 test "once the time is up, a round stops after one batch, and keeps what that gained" {
   feeder = Feeder { name: "farm", is_protected: false, current_stage: 0, demand: [9, 9] }
   study = Frozen.of(Study { ..town(), feeders: List.filled(10 * moves_per_batch, feeder) })
-  start = Plan(study, study.starting_assignment())
+  start = Plan.starting(study)
   var rng = random.new(1)
   var attempt = Attempt(start, study.feeders.size, 5, edit rng)
   attempt.run_round(edit rng, () => true)

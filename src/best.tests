@@ -3,15 +3,11 @@ import cores
 import sim
 import tasks
 import ./model
-import ./samples { town }
-import ./study { Assignment, Feeder, Study }
+import ./samples { town, town_with_spares }
+import ./study { Assignment, Study }
 
-// The town with a feeder that has no demand, so that plans tie, with and without equal changes.
-fn town_with_ties() -> Frozen<Study> {
-  spare = Feeder { name: "spare", is_protected: false, current_stage: 0, demand: [0, 0] }
-  twin = Feeder { ..spare, name: "twin" }
-  Frozen.of(Study { ..town(), feeders: town().feeders + [spare, twin] })
-}
+// With two spares, plans can tie on deviation, with and without equal changes.
+fn town_with_ties() -> Frozen<Study> { Frozen.of(town_with_spares(2)) }
 
 table Sample        | stages: [Size; 6] {
   worst             | [0, 0, 0, 0, 0, 0]

@@ -2,7 +2,7 @@ import random
 import ./mistake { Source }
 import ./plan { Plan }
 import ./report
-import ./samples { demand_csv, feeders_csv, small_study, stages_csv, town }
+import ./samples { demand_csv, feeders_csv, small_study, stages_csv, town, town_needing_repairs }
 
 // Returns the mistake that's found once `good` is replaced by `bad` in one of the town's files.
 fn mistake_after(source: Source, good: Str, bad: Str) -> Text {
@@ -186,15 +186,12 @@ test "a heading with other letters is ignored" (seed: u64) {
 // Returns each word that a report has where a stage would be, and that isn't one. It takes them
 // from a real report, so that it follows any change to those words.
 fn words_for_no_stage() -> List<Text> {
-  var feeders = town().feeders
-  feeders[1].is_protected = true
-  feeders[3].current_stage = none
-  study = Frozen.of(Study { ..town(), feeders })
+  study = Frozen.of(town_needing_repairs())
 
   var words = List<Text>()
-  for line in report.describe(Plan(study, study.starting_assignment())).lines() {
+  for line in report.describe(Plan.starting(study)).lines() {
     cells = line.words().list()
-    if not feeders.any(feeder => cells.first() == feeder.name) { continue }
+    if not study.feeders.any(feeder => cells.first() == feeder.name) { continue }
     for cell in cells[1..] {
       if not study.stages.any(stage => stage.name == cell) { words.push_unique(cell) }
     }

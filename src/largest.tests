@@ -3,11 +3,6 @@ import ./model
 import ./samples { small_study, town }
 import ./study { Kilowatts, Stage }
 
-fn start_of(take study: Study) -> Plan {
-  assignment = study.starting_assignment()
-  Plan(Frozen.of(study), assignment)
-}
-
 // Feeder 0 is protected and 1 is pinned. The others grow in turn, and every other one exports.
 fn largest_with_stages(stage_count: Size) -> List<Size> {
   feeders = List.filled_by(9, at => Feeder {
@@ -41,8 +36,8 @@ test "with up to five feeders that may move, each number of changes gets its bes
   var best = model.every_assignment(study).map(each => model.score(study, each))
   best.sort_by(((deviation, changes)) => (changes, deviation))
   best.dedup_by(score => score.1)
-  found = best_placements(start_of(study), () => false)
+  found = best_placements(Plan.starting(Frozen.of(study)), () => false)
   expect found.map(plan => model.score(study, plan.assignment)).sorted_by(score => score.1) == best
 }
 
-expect best_placements(start_of(town()), () => true).is_empty()
+expect best_placements(Plan.starting(Frozen.of(town())), () => true).is_empty()

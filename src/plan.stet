@@ -50,6 +50,9 @@ pub fn Plan.new(study: Frozen<Study>, take assignment: Assignment) -> Plan {
   Plan { study, assignment, worst, changed_feeders }
 }
 
+// Returns the plan that a search begins from, which is the current one with its repairs.
+pub fn Plan.starting(study: Frozen<Study>) -> Plan { Plan(study, study.starting_assignment()) }
+
 pub fn Plan.score(self) -> Score {
   claim result.deviation == @worst.deviation and result.changes == @changed_feeders.size
 

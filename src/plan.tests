@@ -1,6 +1,6 @@
 import random
 import ./model
-import ./samples { small_study, town }
+import ./samples { small_study, town, town_needing_repairs }
 import ./study { Feeder, Kilowatts, Stage }
 
 test "a score is the largest difference, whether it's over or under the target" {
@@ -26,11 +26,7 @@ test "the largest demands add up exactly" {
 }
 
 test "a feeder that leaves the plan or joins it is a change" {
-  var feeders = town().feeders
-  feeders[1].is_protected = true
-  feeders[3].current_stage = none
-  expect Plan(Frozen.of(Study { ..town(), feeders }), [none, none, 0, 1, 0]).changed_feeders
-    == [1, 3, 4]
+  expect Plan(Frozen.of(town_needing_repairs()), [none, none, 0, 1, 0]).changed_feeders == [1, 3, 4]
 }
 
 test "only a lower deviation, or an equal one with fewer changes, wins" {

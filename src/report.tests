@@ -1,10 +1,7 @@
-import ./samples { town }
+import ./samples { town, town_needing_repairs }
 
 test "a report lists each kind of change, and then the whole assignment" {
-  var feeders = town().feeders
-  feeders[1].is_protected = true
-  feeders[3].current_stage = none
-  plan = Plan(Frozen.of(Study { ..town(), feeders }), [none, none, 0, 1, 0])
+  plan = Plan(Frozen.of(town_needing_repairs()), [none, none, 0, 1, 0])
   expect describe(plan) == """
     Worst deviation:  148 kW
     Worst profile:    summer
@@ -77,10 +74,7 @@ test "a comparison has the current plan, the floor, each cap's plan and all the 
 }
 
 test "a current plan that breaks the rules has its repairs counted, and no deviation" {
-  var feeders = town().feeders
-  feeders[1].is_protected = true
-  feeders[3].current_stage = none
-  plan = Plan(Frozen.of(Study { ..town(), feeders }), [none, none, 0, 1, 0])
+  plan = Plan(Frozen.of(town_needing_repairs()), [none, none, 0, 1, 0])
   expect compare(Shortlist([3], plan))
     .starts_with("Current plan:  breaks the rules (repairs: 2)\nFloor:         38 kW\n\n")
 }

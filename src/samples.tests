@@ -28,6 +28,39 @@ pub fn town_with_pins(names: [Str]) -> Study {
   Study { ..town(), feeders }
 }
 
+// The town once "mill" has become protected, and with "farm" in no stage.
+pub fn town_needing_repairs() -> Study {
+  var feeders = town().feeders
+  feeders[1].is_protected = true
+  feeders[3].current_stage = none
+  Study { ..town(), feeders }
+}
+
+// The town with more feeders in the stage "first". They have no demand, so moving one gains
+// nothing.
+pub fn town_with_spares(count: Size) -> Study {
+  spares = List.filled_by(count, at => Feeder {
+    name: "spare {at}",
+    is_protected: false,
+    current_stage: 0,
+    demand: [0, 0],
+  })
+
+  Study { ..town(), feeders: town().feeders + spares }
+}
+
+// Returns a study with a stage for each target, and a feeder for each current stage and demand.
+pub fn one_profile_study(targets: [Kilowatts], feeders: [(Size?, Kilowatts)]) -> Study {
+  Study {
+    profiles: ["noon"],
+    stages: List.filled_by(targets.size, at => Stage { name: "stage {at}", target: targets[at] }),
+    feeders: List.filled_by(feeders.size, at => {
+      (current_stage, demand) = feeders[at]
+      Feeder { name: "feeder {at}", is_protected: false, current_stage, demand: [demand] }
+    }),
+  }
+}
+
 // Returns a study that's small enough to try every assignment of. Ties are common in it, and its
 // current plan may shed a protected feeder or leave another one out. About half have no pins.
 pub fn small_study(edit rng: random.Rng) -> Study {

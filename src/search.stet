@@ -65,7 +65,7 @@ pub fn find_plans(study: Frozen<Study>, caps: Caps, settings: Settings) -> Short
     }
   }
 
-  start = Plan(study, study.starting_assignment())
+  start = Plan.starting(study)
   if not study.has_choices_within(caps[caps.size - 1]) { return Shortlist(caps, start) }
 
   strategy = Strategy(start, caps, settings)

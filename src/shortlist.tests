@@ -15,7 +15,7 @@ test "a plan counts for every cap that it fits, and for no other" {
 test "each cap keeps the first of the best plans that fit it" (seed: u64) {
   var rng = random.new(seed)
   study = Frozen.of(small_study(edit rng))
-  start = Plan(study, study.starting_assignment())
+  start = Plan.starting(study)
   caps = List.filled_by(4, extra => Size(start.changed_feeders.size + extra))
   assignments = model.every_assignment(study.value)
 

@@ -1,6 +1,6 @@
 import sim
 import ./best { Holder }
-import ./samples { town }
+import ./samples { one_profile_study, town }
 import ./study { Feeder, Kilowatts, Stage, Study }
 import ./turns { run_tasks }
 
@@ -16,18 +16,9 @@ test max_rounds {
 
 test "each plan on the way of the best swaps is offered to the caps that it fits" {
   sim.set_max_delay(0ms)
-  study = Frozen.of(Study {
-    profiles: ["noon"],
-    stages: [Stage { name: "east", target: 12 }, Stage { name: "west", target: 12 }],
-    feeders: List.filled_by(8, at => Feeder {
-      name: "{at}",
-      is_protected: false,
-      current_stage: Size(at / 4),
-      demand: [if at < 4 { 5 } else { 1 }],
-    }),
-  })
-
-  start = Plan(study, study.starting_assignment())
+  study =
+    one_profile_study([12, 12], [(0, 5), (0, 5), (0, 5), (0, 5), (1, 1), (1, 1), (1, 1), (1, 1)])
+  start = Plan.starting(Frozen.of(study))
   with Best = Holder([1, 2, 4], start) {
     offer_best_swaps(start, 4, 1s)
     expect List.filled_by(3, at => Best.plan(at).worst.deviation) == [8, 4, 0]
@@ -38,7 +29,7 @@ test "each plan on the way of the best swaps is offered to the caps that it fits
 test "tasks that wait their turn find the best plan, and stop at the time limit" {
   sim.set_max_delay(0ms)
   study = Frozen.of(town())
-  start = Plan(study, study.starting_assignment())
+  start = Plan.starting(study)
   settings = Settings { ..brief, time_limit: 2ms, task_count: 40 }
   strategy = Strategy(start, [5], settings)
   begun = Clock.monotonic()
@@ -83,7 +74,7 @@ fn paired_study() -> Study {
 test "the tasks finish a plan that was shared when it was one move from perfect" {
   sim.set_max_delay(0ms)
   study = Frozen.of(paired_study())
-  start = Plan(study, study.starting_assignment())
+  start = Plan.starting(study)
   var assignment = List.filled_by(60, at => some(Size(at / 20)))
   assignment[0] = 1  // This feeder is so small that no unrelated plan beats the shared one.
   caps: Caps = [study.unlimited_cap()]

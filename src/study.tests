@@ -1,6 +1,6 @@
 import random
 import ./model
-import ./samples { small_study, town, town_with_pins }
+import ./samples { small_study, town, town_needing_repairs, town_with_pins }
 
 test "a protected feeder is in no stage, and every other is in one" {
   expect town().allows([none, 0, 0, 1, 1])
@@ -22,10 +22,7 @@ test "the search starts from the current plan" {
 }
 
 test "a newly protected feeder leaves its stage, and a new feeder gets one" {
-  var feeders = town().feeders
-  feeders[1].is_protected = true
-  feeders[3].current_stage = none
-  expect Study { ..town(), feeders }.starting_assignment() == [none, none, 0, 1, 1]
+  expect town_needing_repairs().starting_assignment() == [none, none, 0, 1, 1]
 }
 
 test "the repairs are the fewest changes, and a cap has choices if two assignments fit it" (

@@ -1,16 +1,15 @@
 import ./model
-import ./samples { random_assignment, small_study, study_with_twins, town }
-import ./study { Feeder, Stage }
+import ./samples {
+  one_profile_study, random_assignment, small_study, study_with_twins, town_with_spares,
+}
 
 test "a useless move is undone, and the useful ones stay" {
-  spare = Feeder { name: "spare", is_protected: false, current_stage: 0, demand: [0, 0] }
-  study = Frozen.of(Study { ..town(), feeders: town().feeders + [spare] })
+  study = Frozen.of(town_with_spares(1))
   expect trim(Plan(study, [none, 1, 0, 0, 1, 1])).assignment == [none, 1, 0, 0, 1, 0]
 }
 
 test "a plan that fits a smaller cap once it's trimmed counts for that cap" {
-  spare = Feeder { name: "spare", is_protected: false, current_stage: 0, demand: [0, 0] }
-  study = Frozen.of(Study { ..town(), feeders: town().feeders + [spare] })
+  study = Frozen.of(town_with_spares(1))
   current = Plan(study, [none, 0, 0, 1, 1, 0])
   var found = Shortlist([1, 2, 3], current)
   found.add(Plan(study, [none, 1, 0, 0, 1, 1]))
@@ -20,16 +19,7 @@ test "a plan that fits a smaller cap once it's trimmed counts for that cap" {
 }
 
 test "a plan that beats a larger cap's once it's trimmed counts for that cap" {
-  study = Frozen.of(Study {
-    profiles: ["noon"],
-    stages: [Stage { name: "east", target: 10 }, Stage { name: "west", target: 10 }],
-    feeders: [(0, 10), (1, 4), (1, 6)].map(((stage, kw)) => Feeder {
-      name: "{kw}",
-      is_protected: false,
-      current_stage: Size(stage),
-      demand: [Kilowatts(kw)],
-    }),
-  })
+  study = Frozen.of(one_profile_study([10, 10], [(0, 10), (1, 4), (1, 6)]))
 
   // The mirror image of the current plan is perfect too, and needs all three of its moves.
   var found = Shortlist([1, 3], Plan(study, [0, 0, 1]))
@@ -39,25 +29,12 @@ test "a plan that beats a larger cap's once it's trimmed counts for that cap" {
 
 // A third stage is one feeder short, so the other two have room for one feeder more or less.
 test "a long chain of moves is undone quickly, where each makes room for the next" {
-  count = 150_000  // Undoing so many in the file's order would run past the test's time limit.
-  east_demand = each(1, 2)  // With 1 the moves are trades, and with 2 they're undone singly.
-  stages = [
-    Stage { name: "east", target: Kilowatts(count) },
-    Stage { name: "west", target: Kilowatts(count) },
-    Stage { name: "empty", target: Kilowatts(east_demand) },
-  ]
-  east = Feeder {
-    name: "east",
-    is_protected: false,
-    current_stage: 0,
-    demand: [Kilowatts(east_demand)],
-  }
-
-  west = Feeder { name: "west", is_protected: false, current_stage: 1, demand: [1] }
-  feeders = List.filled(count / east_demand, east) + List.filled(count, west)
-
-  study = Frozen.of(Study { profiles: ["noon"], stages, feeders })
-  exchanged = feeders.map(feeder => some(Size(Int(feeder.current_stage == 0))))
+  count: Kilowatts = 150_000  // Undoing so many in the file's order would run past the time limit.
+  demand: Kilowatts = each(1, 2)  // With 1 the moves are trades, and with 2 they're undone singly.
+  feeders = List.filled(count / demand, (some(Size(0)), demand))
+    + List.filled(count, (some(Size(1)), Kilowatts(1)))
+  study = Frozen.of(one_profile_study([count, count, demand], feeders))
+  exchanged = study.feeders.map(feeder => some(Size(Int(feeder.current_stage == 0))))
   expect trim(Plan(study, exchanged)).changed_feeders.is_empty()
 }
 
@@ -92,21 +69,9 @@ test "any plan of a small study is trimmed to one that's no worse, and needs its
 }
 
 // Each stage's target is met exactly by one of the feeders, so none of them can go back alone.
-fn identical_feeders(current_stages: [Size?]) -> Frozen<Study> {
-  Frozen.of(Study {
-    profiles: ["noon"],
-    stages: List.filled_by(3, at => Stage { name: "{at}", target: 10 }),
-    feeders: List.filled_by(current_stages.size, at => Feeder {
-      name: "{at}",
-      is_protected: false,
-      current_stage: current_stages[at],
-      demand: [10],
-    }),
-  })
-}
-
 fn trimmed_twins(current_stages: [Size?], found: Assignment) -> Assignment {
-  trim(Plan(identical_feeders(current_stages), found)).assignment
+  study = one_profile_study([10, 10, 10], current_stages.map(stage => (stage, Kilowatts(10))))
+  trim(Plan(Frozen.of(study), found)).assignment
 }
 
 test trimmed_twins {
@@ -129,7 +94,7 @@ test "no cap's plan is left with a trade of identical feeders, or gets worse" (s
   var rng = random.new(seed)
   study = Frozen.of(study_with_twins(edit rng))
   caps = List.filled_by(4, _ => Size(rng.between(study.repair_count(), study.feeders.size)))
-  var found = Shortlist(caps.sorted(), Plan(study, study.starting_assignment()))
+  var found = Shortlist(caps.sorted(), Plan.starting(study))
   for _ in 0..8 {
     found.add(Plan(study, random_assignment(study.value, edit rng)))
   }

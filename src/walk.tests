@@ -1,17 +1,12 @@
 import ./model
 import ./samples { small_study, town }
 
-fn start_of(take study: Study) -> Walk {
-  assignment = study.starting_assignment()
-  Walk(Plan(Frozen.of(study), assignment))
-}
-
 fn total_overshoot(study: Study, assignment: [Size?], goal: Int) -> Int {
   model.stage_deviations(study, assignment).sum(deviation => max(deviation - goal, 0))
 }
 
 test "a swap exchanges two feeders' stages, and a second one undoes it" {
-  var walk = start_of(town())
+  var walk = Walk(Plan.starting(Frozen.of(town())))
   walk.apply(Move { feeder: 1, from: 0, to: 1, partner: 3 })
   expect walk.assignment == [none, 1, 0, 0, 1]
   expect walk.score() == Score { deviation: 5, changes: 2 }
@@ -25,7 +20,7 @@ test "a walk predicts and tracks what the model works out from scratch" (seed: u
   study = small_study(edit rng)
   if not study.has_choices() { return }
 
-  var walk = start_of(study)
+  var walk = Walk(Plan.starting(Frozen.of(study)))
   for _ in 0..40 {
     before = copy walk
     move = walk.random_move(edit rng)
@@ -44,7 +39,7 @@ test "a walk predicts and tracks what the model works out from scratch" (seed: u
 test "the best swap is as good as any that the model tries, and is none if none helps" (seed: u64) {
   var rng = random.new(seed)
   study = small_study(edit rng)
-  var walk = start_of(study)
+  var walk = Walk(Plan.starting(Frozen.of(study)))
   before = walk.score().deviation
 
   var lowest = before
