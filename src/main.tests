@@ -1,18 +1,33 @@
-// These tests run the real main on a simulated machine.
+// Runs the real main on a simulated machine. The tests that use this are in command/, by subject.
 import sim
 import server/scenarios { CommandResult, run_command, start_command, write_file }
 import ./samples { demand_csv, feeders_csv, stages_csv }
 
-// The simulated clock hardly moves while tasks compute, so even this is thousands of rounds.
-const search_town = "--stages stages.csv --feeders feeders.csv --demand demand.csv --time-limit 1ms"
+// The planner's three files. One that a test doesn't give is the town's.
+pub data Files { stages: Text = stages_csv, feeders: Text = feeders_csv, demand: Text = demand_csv }
 
-fn with_town(scene: fn()) {
+pub fn with_files(files: Files, scene: fn()) {
   sim.set_max_delay(0ms)
-  files = [("stages.csv", stages_csv), ("feeders.csv", feeders_csv), ("demand.csv", demand_csv)]
-  scenarios.run(main, autostart: false, files: files.map(x => (x.0, x.1.bytes)), scene)
+  disk = [
+    ("stages.csv", files.stages.bytes),
+    ("feeders.csv", files.feeders.bytes),
+    ("demand.csv", files.demand.bytes),
+  ]
+  scenarios.run(main, autostart: false, files: disk, scene)
 }
 
-fn refusal(message: Str) -> CommandResult {
+pub fn with_town(scene: fn()) { with_files(Files {}, scene) }
+
+pub const file_options = "--stages stages.csv --feeders feeders.csv --demand demand.csv"
+
+const search_town = "--stages stages.csv --feeders feeders.csv --demand demand.csv --time-limit 1ms"
+
+// The simulated clock hardly moves while tasks compute, so even 1 ms is thousands of rounds.
+pub fn run_search(options: Str = "", time_limit: Str = "1ms") -> CommandResult {
+  run_command("{file_options} --time-limit {time_limit} {options}")
+}
+
+pub fn refusal(message: Str) -> CommandResult {
   CommandResult { exit_code: 2, stderr: "block-search: {message}\n" }
 }
 
@@ -81,321 +96,6 @@ test "it says so if nobody gets the plan" with scenarios {
     process = start_command(search_town)
     process.close_output()
     expect process.wait_for_exit(1m) == 3
-  })
-}
-
-test "it compares the town's plans for several caps, in rising order" with scenarios {
-  with_town(() => {
-    expect run_command("{search_town} --max-changes 2,0,1") == CommandResult {
-      stdout: """
-        Current plan:  30 kW
-        Floor:         4 kW
-
-        MAX  CHANGES  DEVIATION
-        0    0        30 kW
-        1    0        30 kW
-        2    2        5 kW
-
-        Max changes:      0
-        Worst deviation:  30 kW
-        Worst profile:    winter
-        Worst stage:      first (sheds 130 kW, target 100 kW)
-        Changes:          0
-
-        No feeder changes stage.
-
-        Max changes:      1
-        Worst deviation:  30 kW
-        Worst profile:    winter
-        Worst stage:      first (sheds 130 kW, target 100 kW)
-        Changes:          0
-
-        No feeder changes stage.
-
-        Max changes:      2
-        Worst deviation:  5 kW
-        Worst profile:    winter
-        Worst stage:      first (sheds 105 kW, target 100 kW)
-        Changes:          2
-
-        FEEDER  FROM    TO
-        mill    first   second
-        farm    second  first
-
-        FEEDER    MAX 0        MAX 1        MAX 2
-        hospital  (protected)  (protected)  (protected)
-        mill      first        first        second
-        school    first        first        first
-        farm      second       second       first
-        estate    second       second       second
-
-        """,
-    }
-  })
-}
-
-test "one task finds each cap's plan, though none builds on the one before" with scenarios {
-  with_town(() => {
-    write_file(
-      "stages.csv",
-      """
-        stage,target_kw
-        first,100
-        second,150
-        third,200
-        """,
-    )
-    write_file(
-      "feeders.csv",
-      """
-        feeder,stage,protected
-        mill,first,no
-        school,third,no
-        farm,third,no
-        estate,third,no
-        dock,second,no
-        quarry,third,no
-        """,
-    )
-    write_file(
-      "demand.csv",
-      """
-        feeder,summer,winter
-        mill,74,64
-        school,44,54
-        farm,57,46
-        estate,72,74
-        dock,65,74
-        quarry,114,116
-        """,
-    )
-
-    expect run_command("{search_town} --max-changes 1,2,50 --tasks 1") == CommandResult {
-      stdout: """
-        Current plan:  90 kW
-        Floor:         8 kW
-
-        MAX  CHANGES  DEVIATION
-        1    1        36 kW
-        2    2        27 kW
-        50   3        14 kW
-
-        Max changes:      1
-        Worst deviation:  36 kW
-        Worst profile:    winter
-        Worst stage:      first (sheds 64 kW, target 100 kW)
-        Changes:          1
-
-        FEEDER  FROM   TO
-        estate  third  second
-
-        Max changes:      2
-        Worst deviation:  27 kW
-        Worst profile:    summer
-        Worst stage:      third (sheds 173 kW, target 200 kW)
-        Changes:          2
-
-        FEEDER  FROM   TO
-        mill    first  second
-        quarry  third  first
-
-        Max changes:      50
-        Worst deviation:  14 kW
-        Worst profile:    summer
-        Worst stage:      third (sheds 186 kW, target 200 kW)
-        Changes:          3
-
-        FEEDER  FROM   TO
-        mill    first  second
-        school  third  first
-        farm    third  first
-
-        FEEDER  MAX 1   MAX 2   MAX 50
-        mill    first   second  second
-        school  third   third   first
-        farm    third   third   first
-        estate  second  third   third
-        dock    second  second  second
-        quarry  third   first   third
-
-        """,
-    }
-  })
-}
-
-test "repairs count as changes, and a cap that's too low for them is refused" with scenarios {
-  with_town(() => {
-    write_file(
-      "feeders.csv",
-      """
-        feeder,stage,protected
-        hospital,first,yes
-        mill,first,no
-        school,first,no
-        farm,second,no
-        estate,second,no
-        depot,,no
-        """,
-    )
-    write_file(
-      "demand.csv",
-      """
-        feeder,summer,winter
-        hospital,500,600
-        mill,70,80
-        school,45,50
-        farm,52,55
-        estate,108,102
-        depot,20,21
-        """,
-    )
-
-    expect run_command("{search_town} --max-changes 5,1")
-      == refusal("--max-changes must be at least 2")
-    expect run_command("{search_town} --max-changes 2,4") == CommandResult {
-      stdout: """
-        Current plan:  breaks the rules (repairs: 2)
-        Floor:         4 kW
-
-        MAX  CHANGES  DEVIATION
-        2    2        30 kW
-        4    4        5 kW
-
-        Max changes:      2
-        Worst deviation:  30 kW
-        Worst profile:    winter
-        Worst stage:      first (sheds 130 kW, target 100 kW)
-        Changes:          2
-
-        FEEDER    FROM    TO
-        hospital  first   (protected)
-        depot     (none)  second
-
-        Max changes:      4
-        Worst deviation:  5 kW
-        Worst profile:    winter
-        Worst stage:      first (sheds 105 kW, target 100 kW)
-        Changes:          4
-
-        FEEDER    FROM    TO
-        hospital  first   (protected)
-        mill      first   second
-        farm      second  first
-        depot     (none)  second
-
-        FEEDER    MAX 2        MAX 4
-        hospital  (protected)  (protected)
-        mill      first        second
-        school    first        first
-        farm      second       first
-        estate    second       second
-        depot     second       second
-
-        """,
-    }
-  })
-}
-
-test "with no time to search, a cap gets the current plan" with scenarios {
-  with_town(() => {
-    expect run_command("{search_town} --max-changes 3".replace("1ms", "0s")) == CommandResult {
-      stdout: """
-        Current plan:  30 kW
-        Floor:         4 kW
-
-        MAX  CHANGES  DEVIATION
-        3    0        30 kW
-
-        Max changes:      3
-        Worst deviation:  30 kW
-        Worst profile:    winter
-        Worst stage:      first (sheds 130 kW, target 100 kW)
-        Changes:          0
-
-        No feeder changes stage.
-
-        FEEDER    MAX 3
-        hospital  (protected)
-        mill      first
-        school    first
-        farm      second
-        estate    second
-
-        """,
-    }
-  })
-}
-
-test "it answers at once if the cap allows only one plan" with scenarios {
-  with_town(() => {
-    write_file(
-      "stages.csv",
-      """
-        stage,target_kw
-        first,40
-        second,40
-        third,0
-        """,
-    )
-    write_file(
-      "feeders.csv",
-      """
-        feeder,stage,protected
-        clinic,second,yes
-        solar,first,no
-        mill,first,no
-        farm,second,no
-        """,
-    )
-    write_file(
-      "demand.csv",
-      """
-        feeder,noon,night
-        clinic,9,9
-        solar,-50,0
-        mill,60,35
-        farm,30,44
-        """,
-    )
-
-    start = Clock.monotonic()
-    expect run_command("{search_town} --max-changes 1".replace("1ms", "1h")) == CommandResult {
-      stdout: """
-        Current plan:  breaks the rules (repairs: 1)
-        Floor:         14 kW
-
-        MAX  CHANGES  DEVIATION
-        1    1        30 kW
-
-        Max changes:      1
-        Worst deviation:  30 kW
-        Worst profile:    noon
-        Worst stage:      first (sheds 10 kW, target 40 kW)
-        Changes:          1
-
-        FEEDER  FROM    TO
-        clinic  second  (protected)
-
-        FEEDER  MAX 1
-        clinic  (protected)
-        solar   first
-        mill    first
-        farm    second
-
-        """,
-    }
-
-    expect Clock.monotonic() - start < 1s
-  })
-}
-
-test "it refuses caps that are repeated, missing or out of range" with scenarios {
-  with_town(() => {
-    for caps in ["2,5,2", "2,,5", "-1", "1000001"] {
-      expect run_command("{search_town} --max-changes {caps}") == refusal(
-        "--max-changes must be 1 to 20 different whole numbers from 0 to 1000000, separated by commas (see --help)"
-      )
-    }
   })
 }
 
@@ -949,14 +649,5 @@ test "one large feeder is exchanged for two, under a cap that just allows it" wi
         {small_rows}
         """,
     }
-  })
-}
-
-test "a comma always separates caps, and the last --max-changes counts" with scenarios {
-  with_town(() => {
-    expected = run_command("{search_town} --max-changes 0,1")
-    expect expected.exit_code == 0
-    expect run_command("{search_town} --max-changes 1,000") == expected
-    expect run_command("{search_town} --max-changes 2 --max-changes 0,1") == expected
   })
 }
