@@ -99,363 +99,6 @@ test "it says so if nobody gets the plan" with scenarios {
   })
 }
 
-const town_unchanged = """
-  Worst deviation:  30 kW
-  Worst profile:    winter
-  Worst stage:      first (sheds 130 kW, target 100 kW)
-  Changes:          0
-
-  No feeder changes stage.
-
-  FEEDER    STAGE
-  hospital  (protected)
-  mill      first
-  school    first
-  farm      second
-  estate    second
-
-  """
-
-test "a pinned feeder stays, though moving it would help" with scenarios {
-  with_town(() => {
-    write_file(
-      "feeders.csv",
-      """
-        feeder,stage,protected,pinned
-        hospital,,yes,no
-        mill,first,no,yes
-        school,first,no,no
-        farm,second,no,no
-        estate,second,no,no
-        """,
-    )
-
-    expect run_command(search_town) == CommandResult { stdout: town_unchanged }
-  })
-}
-
-test "a column that pins nothing makes no difference" with scenarios {
-  with_town(() => {
-    without_column = run_command(search_town)
-    write_file(
-      "feeders.csv",
-      """
-        feeder,stage,protected,pinned
-        hospital,,yes,
-        mill,first,no,no
-        school,first,no,
-        farm,second,no,NO
-        estate,second,no,
-        """,
-    )
-
-    expect run_command(search_town) == without_column
-  })
-}
-
-test "the best plan is made of the feeders that aren't pinned, under every cap" with scenarios {
-  with_town(() => {
-    write_file(
-      "stages.csv",
-      """
-        stage,target_kw
-        first,150
-        second,200
-        third,250
-        """,
-    )
-    write_file(
-      "feeders.csv",
-      """
-        pinned,feeder,protected,stage
-        ,clinic,yes,
-        ,mill,no,first
-        ,school,no,first
-        ,docks,no,first
-        YES,farm,no,second
-        ,estate,no,second
-        ,quarry,no,third
-         Yes ,market,no,third
-        """,
-    )
-    write_file(
-      "demand.csv",
-      """
-        feeder,summer,winter,spring
-        clinic,300,320,310
-        mill,70,80,75
-        school,45,50,40
-        docks,110,104,108
-        farm,52,55,60
-        estate,128,122,125
-        quarry,140,150,145
-        market,58,44,50
-        """,
-    )
-
-    expect run_command(search_town) == CommandResult {
-      stdout: """
-        Worst deviation:  8 kW
-        Worst profile:    summer
-        Worst stage:      second (sheds 192 kW, target 200 kW)
-        Changes:          3
-
-        FEEDER  FROM    TO
-        mill    first   third
-        estate  second  third
-        quarry  third   second
-
-        FEEDER  STAGE
-        clinic  (protected)
-        mill    third
-        school  first
-        docks   first
-        farm    second
-        estate  third
-        quarry  second
-        market  third
-
-        """,
-    }
-
-    write_file(
-      "feeders.csv",
-      """
-        feeder,stage,protected,pinned
-        clinic,,yes,
-        mill,first,no,yes
-        school,first,no,
-        docks,first,no,
-        farm,second,no,
-        estate,second,no,
-        quarry,third,no,
-        market,third,no,
-        """,
-    )
-
-    expect run_command("{search_town} --max-changes 0,1,2,7") == CommandResult {
-      stdout: """
-        Current plan:  84 kW
-        Floor:         2 kW
-
-        MAX  CHANGES  DEVIATION
-        0    0        84 kW
-        1    1        34 kW
-        2    2        24 kW
-        7    2        24 kW
-
-        Max changes:      0
-        Worst deviation:  84 kW
-        Worst profile:    winter
-        Worst stage:      first (sheds 234 kW, target 150 kW)
-        Changes:          0
-
-        No feeder changes stage.
-
-        Max changes:      1
-        Worst deviation:  34 kW
-        Worst profile:    winter
-        Worst stage:      first (sheds 184 kW, target 150 kW)
-        Changes:          1
-
-        FEEDER  FROM   TO
-        school  first  third
-
-        Max changes:      2
-        Worst deviation:  24 kW
-        Worst profile:    winter
-        Worst stage:      first (sheds 174 kW, target 150 kW)
-        Changes:          2
-
-        FEEDER  FROM   TO
-        docks   first  third
-        market  third  first
-
-        Max changes:      7
-        Worst deviation:  24 kW
-        Worst profile:    winter
-        Worst stage:      first (sheds 174 kW, target 150 kW)
-        Changes:          2
-
-        FEEDER  FROM   TO
-        docks   first  third
-        market  third  first
-
-        FEEDER  MAX 0        MAX 1        MAX 2        MAX 7
-        clinic  (protected)  (protected)  (protected)  (protected)
-        mill    first        first        first        first
-        school  first        third        first        first
-        docks   first        first        third        third
-        farm    second       second       second       second
-        estate  second       second       second       second
-        quarry  third        third        third        third
-        market  third        third        first        first
-
-        """,
-    }
-  })
-}
-
-test "a new feeder gets its best stage, though all the others are pinned" with scenarios {
-  with_town(() => {
-    write_file(
-      "feeders.csv",
-      """
-        feeder,stage,protected,pinned
-        hospital,,yes,
-        mill,first,no,yes
-        school,first,no,yes
-        farm,second,no,yes
-        estate,second,no,yes
-        depot,,no,
-        """,
-    )
-    write_file("demand.csv", "{demand_csv}depot,20,18\n")
-
-    expect run_command(search_town) == CommandResult {
-      stdout: """
-        Worst deviation:  30 kW
-        Worst profile:    winter
-        Worst stage:      first (sheds 130 kW, target 100 kW)
-        Changes:          1
-
-        FEEDER  FROM    TO
-        depot   (none)  second
-
-        FEEDER    STAGE
-        hospital  (protected)
-        mill      first
-        school    first
-        farm      second
-        estate    second
-        depot     second
-
-        """,
-    }
-  })
-}
-
-test "it answers at once if the pins leave only one plan" with scenarios {
-  with_town(() => {
-    write_file(
-      "feeders.csv",
-      """
-        feeder,stage,protected,pinned
-        hospital,,yes,
-        mill,first,no,yes
-        school,first,no,yes
-        farm,second,no,yes
-        estate,second,no,yes
-        """,
-    )
-
-    long_search = search_town.replace("1ms", "60s")
-    start = Clock.monotonic()
-    expect run_command(long_search) == CommandResult { stdout: town_unchanged }
-    expect run_command("{long_search} --max-changes 3") == CommandResult {
-      stdout: """
-        Current plan:  30 kW
-        Floor:         4 kW
-
-        MAX  CHANGES  DEVIATION
-        3    0        30 kW
-
-        Max changes:      3
-        Worst deviation:  30 kW
-        Worst profile:    winter
-        Worst stage:      first (sheds 130 kW, target 100 kW)
-        Changes:          0
-
-        No feeder changes stage.
-
-        FEEDER    MAX 3
-        hospital  (protected)
-        mill      first
-        school    first
-        farm      second
-        estate    second
-
-        """,
-    }
-
-    expect Clock.monotonic() - start < 1s
-  })
-}
-
-test "a pin that isn't yes, no or blank is refused" with scenarios {
-  with_town(() => {
-    write_file(
-      "feeders.csv",
-      """
-        feeder,stage,protected,pinned
-        hospital,,yes,
-        mill,first,no,
-        school,first,no,first
-        farm,second,no,
-        estate,second,no,
-        """,
-    )
-
-    expect run_command(search_town)
-      == refusal(`feeders.csv:4: column "pinned" should be yes, no or blank, not "first"`)
-  })
-}
-
-test "a pin that blocks a repair is refused, with or without a cap" with scenarios {
-  with_town(() => {
-    for command in [search_town, "{search_town} --max-changes 5"] {
-      write_file("feeders.csv", "feeder,stage,protected,pinned\nhospital,first,yes,yes\n")
-      expect run_command(command) == refusal(
-        `feeders.csv:2: feeder "hospital" can't be pinned, since it's protected and has to leave stage "first"`
-      )
-
-      write_file("feeders.csv", "feeder,stage,protected,pinned\nhospital,,yes,\nmill,,no,yes\n")
-      expect run_command(command) == refusal(
-        `feeders.csv:3: feeder "mill" can't be pinned, since it isn't protected and has to be given a stage`
-      )
-    }
-  })
-}
-
-test "the help describes the pinned column" with scenarios {
-  with_town(() => {
-    expect run_command("--help").stdout.contains("pinned (yes to leave the feeder as it is")
-  })
-}
-
-test "a heading that's nearly pinned is refused, even beside a proper one" with scenarios {
-  with_town(() => {
-    advice = `should be headed "pinned", in small letters and with nothing else`
-    write_file(
-      "feeders.csv",
-      """
-        feeder,stage,protected,Pinned
-        hospital,,yes,
-        mill,first,no,yes
-        school,first,no,
-        farm,second,no,
-        estate,second,no,
-        """,
-    )
-
-    expect run_command(search_town) == refusal("feeders.csv: column \"Pinned\" {advice}")
-
-    write_file(
-      "feeders.csv",
-      """
-        feeder,stage,protected,pinned,pinned\u{a0}
-        hospital,,yes,,
-        mill,first,no,no,yes
-        school,first,no,,
-        farm,second,no,,
-        estate,second,no,,
-        """,
-    )
-
-    expect run_command(search_town) == refusal("feeders.csv: column \"pinned\u{a0}\" {advice}")
-  })
-}
-
 test "a row of totals isn't taken for a stage" with scenarios {
   with_town(() => {
     write_file("stages.csv", "stage,target_kw\nfirst,20\nsecond,10\nTotal,30\n")

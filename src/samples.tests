@@ -7,6 +7,21 @@ pub const stages_csv: Str = embed "../example/stages.csv"
 pub const feeders_csv: Str = embed "../example/feeders.csv"
 pub const demand_csv: Str = embed "../example/demand.csv"
 
+// Adds a column to a feeders file, with these cells for the feeders that are named, and `others`
+// for the rest.
+pub fn with_column(feeders: Str, heading: Str, cells: [(Str, Str)], others: Str = "") -> Text {
+  require cells.all(((name, _)) => feeders.contains("\n{name},"))
+
+  lines = feeders.lines()
+  var file = "{lines[0]},{heading}\n"
+  for row in lines[1..] {
+    named = cells.first_where(((name, _)) => row.starts_with("{name},"))
+    file.add("{row},{if named is some((_, cell)) { cell } else { others }}\n")
+  }
+
+  file
+}
+
 // The current plan is 30 kW over for "first" in winter. Swapping "mill" and "farm" is the best fix.
 pub fn town() -> Study {
   Study {
