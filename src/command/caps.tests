@@ -2,6 +2,7 @@
 import server/scenarios { CommandResult }
 import ../main { Files, refusal, run_search, with_files, with_town }
 import ../samples { demand_csv, feeders_csv }
+import ./plans { village }
 
 test "it compares the town's plans for several caps, in rising order" with scenarios {
   with_town(() => {
@@ -291,5 +292,44 @@ test "a comma always separates caps, and the last --max-changes counts" with sce
     expect expected.exit_code == 0
     expect run_search("--max-changes 1,000") == expected
     expect run_search("--max-changes 2 --max-changes 0,1") == expected
+  })
+}
+
+test "a report has only the caps of the last --max-changes, and 1,000 is two" with scenarios {
+  with_files(village(), () => {
+    expect run_search("--max-changes 9 --max-changes 1,000") == CommandResult {
+      stdout: """
+        Current plan:  31 kW
+        Floor:         2 kW
+
+        MAX  CHANGES  DEVIATION
+        0    0        31 kW
+        1    1        3 kW
+
+        Max changes:      0
+        Worst deviation:  31 kW
+        Worst profile:    winter
+        Worst stage:      spare (sheds 31 kW, target 0 kW)
+        Changes:          0
+
+        No feeder changes stage.
+
+        Max changes:      1
+        Worst deviation:  3 kW
+        Worst profile:    winter
+        Worst stage:      first (sheds 103 kW, target 100 kW)
+        Changes:          1
+
+        FEEDER  FROM   TO
+        estate  spare  second
+
+        FEEDER  MAX 0   MAX 1
+        mill    first   first
+        school  first   first
+        farm    second  second
+        estate  spare   second
+
+        """,
+    }
   })
 }

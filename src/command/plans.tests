@@ -38,6 +38,132 @@ test "with no time to search, it scores the current plan" with scenarios {
   })
 }
 
+test "of equally bad outcomes, it names the first stage's first, in the files' order"
+    with scenarios {
+  files = Files {
+    stages: "stage,target_kw\nwest,50\neast,50\n",
+    feeders: "feeder,stage,protected\nmill,east,no\nfarm,west,no\n",
+    demand: "feeder,winter,autumn,summer\nmill,70,30,50\nfarm,55,30,70\n",
+  }
+
+  with_files(files, () => {
+    expect run_search(time_limit: "0s") == CommandResult {
+      stdout: """
+        Worst deviation:  20 kW
+        Worst profile:    autumn
+        Worst stage:      west (sheds 30 kW, target 50 kW)
+        Changes:          0
+
+        No feeder changes stage.
+
+        FEEDER  STAGE
+        mill    east
+        farm    west
+
+        """,
+    }
+  })
+}
+
+test "with one stage it answers at once, and the largest demands add up exactly" with scenarios {
+  files = Files {
+    stages: """
+      stage,target_kw
+      only,2147483647
+
+      """,
+    feeders: """
+      feeder,stage,protected
+      a,only,no
+      b,only,no
+      c,,no
+
+      """,
+    demand: """
+      feeder,peak,export
+      a,2147483647,-2147483648
+      b,2147483647,-2147483648
+      c,2147483647,-2147483648
+
+      """,
+  }
+
+  with_files(files, () => {
+    start = Clock.monotonic()
+    expect run_search(time_limit: "1h") == CommandResult {
+      stdout: """
+        Worst deviation:  8589934591 kW
+        Worst profile:    export
+        Worst stage:      only (sheds -6442450944 kW, target 2147483647 kW)
+        Changes:          1
+
+        FEEDER  FROM    TO
+        c       (none)  only
+
+        FEEDER  STAGE
+        a       only
+        b       only
+        c       only
+
+        """,
+    }
+
+    expect Clock.monotonic() - start < 1s
+  })
+}
+
+// The best plan takes the one feeder out of the stage "spare".
+pub fn village() -> Files {
+  Files {
+    stages: """
+      stage,target_kw
+      first,100
+      second,100
+      spare,0
+
+      """,
+    feeders: """
+      feeder,stage,protected
+      mill,first,no
+      school,first,no
+      farm,second,no
+      estate,spare,no
+
+      """,
+    demand: """
+      feeder,summer,winter
+      mill,60,64
+      school,41,39
+      farm,70,72
+      estate,28,31
+
+      """,
+  }
+}
+
+test "a stage may end up with no feeders" with scenarios {
+  with_files(village(), () => {
+    expect run_search() == CommandResult {
+      stdout: """
+        Worst deviation:  3 kW
+        Worst profile:    winter
+        Worst stage:      first (sheds 103 kW, target 100 kW)
+        Changes:          1
+
+        FEEDER  FROM   TO
+        estate  spare  second
+
+        FEEDER  STAGE
+        mill    first
+        school  first
+        farm    second
+        estate  second
+
+        """,
+    }
+  })
+}
+
 test "no stage both loses a feeder and gains an identical one, unless it's protected"
     with scenarios {
   files = Files {
