@@ -1,11 +1,16 @@
 #!/usr/bin/env python3
 """Checks what takes too long for the gate. Run it in an empty folder, with the built program's path
 in PROGRAM."""
+import itertools
 import sys
 from pathlib import Path
 
 sys.path.append(str(Path(__file__).resolve().parent.parent / "test"))
-from studies import *
+from program import outputs_before_and_after
+from reports import checked_comparison
+from rivals import scores_of_moving
+from studies import seasonal_study, with_large_feeders, with_standard_rows
+from usage import check_memory
 
 DEFAULT_SECONDS = 10
 

@@ -1,6 +1,20 @@
 #!/usr/bin/env python3
 """Checks the built program's plans and its time limit, on studies of a real size."""
-from studies import *
+from dataclasses import replace
+from pathlib import Path
+
+from arithmetic import lower_bound
+from program import outputs_before_and_after, run, save_study
+from reports import checked_comparison, checked_deviation
+from rivals import best_swaps
+from studies import repaired, seasonal_study, with_pins, with_standard_rows
+from usage import check_memory, count_busy_threads
+
+
+def deviations_before_and_after(study, seconds, task_count):
+    outputs = outputs_before_and_after(study, seconds, task_count)
+    return [checked_deviation(study, output) for output in outputs]
+
 
 for feeder_count, profile_count, stage_count, task_count in [
     (200, 300, 6, 1),
