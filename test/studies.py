@@ -6,7 +6,7 @@ from dataclasses import dataclass, replace
 from arithmetic import stage_loads, total_demand
 
 
-@dataclass
+@dataclass(frozen=True)
 class Study:
     targets: dict  # Kilowatts, by stage.
     current: dict  # A stage or "", by feeder.
